@@ -1,0 +1,49 @@
+// A value, such as a penalty or a charge, that changes at deadlines before the arrival.
+
+// No two dates of the years 0 to 9999 are further apart, so a longer deadline could have no date.
+pub const max_days = 3_652_424
+
+// A deadline, in days before the arrival.
+pub type Days = Int where 0 <= it <= max_days
+
+// `notice` is how long before the arrival the traveler cancels. It's negative after the arrival.
+pub spec fn is_reached(days: Days, notice: Duration) -> Bool { notice <= 24h * days }
+
+pub data Step<T> { days: Days, value: T }
+
+pub type Schedule<T: Equal + Plain> { pub readonly initial: T, pub readonly steps: List<Step<T>> }
+  // The steps are in the order in which they're reached.
+  claim every i in 0..@steps.size {
+    every j in i + 1..@steps.size { @steps[i].days > @steps[j].days }
+  }
+  // Every step changes the value.
+  claim every i, step in @steps {
+    step.value != if i == 0 { @initial } else { @steps[i - 1].value }
+  }
+
+spec fn value_at<T: Equal + Plain>(initial: T, steps: [Step<T>], notice: Duration) -> T {
+  last = steps.last() else return initial
+  if is_reached(last.days, notice) { return last.value }
+  value_at(initial, steps[..steps.size - 1], notice)
+}
+
+// The value of the latest step that has been reached.
+pub spec fn Schedule.at(self, notice: Duration) -> T { value_at(@initial, @steps, notice) }
+
+pub fn constant<T: Equal + Plain>(value: T) -> Schedule<T> {
+  Schedule { initial: value, steps: [] }
+}
+
+pub fn Schedule.final_value(self) -> T { @steps.last()?.value else @initial }
+
+// Sets the value from a deadline on. Deadlines have to be given from the earliest to the latest.
+pub fn Schedule.set_from(edit self, days: Days, value: T) {
+  proved require every step in @steps { step.days > days }
+  claim every step in @steps { step.days >= days }
+  claim @initial == old @initial and @final_value() == value
+  claim every notice: Duration {
+    @at(notice) == if is_reached(days, notice) { value } else { (old self).at(notice) }
+  }
+
+  if value != @final_value() { @steps.push(Step { days, value }) }
+}
