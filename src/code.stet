@@ -1,0 +1,79 @@
+// Reads and writes codes such as 14D1N_3D50P_NS100P.
+import ./policy { Penalty, Percent, Policy, Term }
+import ./schedule { Days }
+
+pub table TermProblem | message: Str {
+  malformed           | "isn't a term such as 14D1N, 3D50P or NS100P"
+  too_many_days       | "has more days than the calendar does"
+  too_many_nights     | "has more nights than can be counted"
+  too_high_percent    | "is more than 100 percent"
+}
+
+pub type Problem = bad_term(Text, TermProblem) | deadline_conflict(Days) | no_show_conflict
+
+pub fn Problem.message(self) -> Text {
+  match self {
+    :bad_term(term, problem) => "\"{term}\" {problem.message}"
+    :deadline_conflict(days) => "{days}D has two different penalties"
+    :no_show_conflict => "NS has two different penalties"
+  }
+}
+
+pub fn parse(code: Str) -> Policy {
+  var terms = List<Term>(), no_show: Penalty? = none
+  for text in code.split('_') {
+    match parse_part(text.upper_ascii()) catch e { fail Problem.bad_term(text, e) } {
+      :cancellation(term) => terms.push(term)
+      :no_show(penalty) => {
+        if no_show is some(earlier) and earlier != penalty { fail Problem.no_show_conflict }
+        no_show = penalty
+      }
+    }
+  }
+
+  Policy(terms, no_show) catch conflict { fail Problem.deadline_conflict(conflict.days) }
+}
+
+type Part = cancellation(Term) | no_show(Penalty)
+
+fn parse_part(text: Str) -> Part {
+  if text.strip_prefix("NS") is some(rest) { return :no_show(parse_penalty(rest)) }
+
+  (digits, some(rest)) = text.cut('D') else fail TermProblem.malformed
+  days = parse_count(digits, schedule.max_days, :too_many_days)
+  :cancellation(Term { days, value: parse_penalty(rest) })
+}
+
+fn parse_penalty(text: Str) -> Penalty {
+  if text.strip_suffix("N") is some(digits) {
+    nights = parse_count(digits, Int.max_value(), :too_many_nights)
+    return if nights == 0 { :free } else { :nights(nights) }
+  }
+
+  digits = text.strip_suffix("P") else fail TermProblem.malformed
+  percent = parse_count(digits, 100, :too_high_percent)
+  if percent == 0 { :free } else { :percent(percent) }
+}
+
+fn parse_count(digits: Str, limit: Int, if_above: TermProblem) -> Int {
+  if digits.is_empty() or not digits.bytes.all(byte => byte.is_digit()) {
+    fail TermProblem.malformed
+  }
+
+  digits.parse_digits_max(10, limit) else fail if_above
+}
+
+// The normal form has the deadlines from the earliest to the latest, and always ends with NS.
+pub fn write(rules: Policy) -> Text {
+  var code = ""
+  for term in rules.cancellation.steps { code.add("{term.days}D{write_penalty(term.value)}_") }
+  code + "NS{write_penalty(rules.no_show)}"
+}
+
+fn write_penalty(penalty: Penalty) -> Text {
+  match penalty {
+    :free => "0P"
+    :nights(nights) => "{nights}N"
+    :percent(percent) => "{percent}P"
+  }
+}
