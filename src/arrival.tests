@@ -1,0 +1,48 @@
+fn hotel_time(text: Str, offset: time.Offset) -> Text? { "{(try parse(text, offset)).local}" }
+
+fn deadline(text: Str, days: Days) -> Text? { "{try (try parse(text, 540)).deadline(days)}" }
+
+test "offsets" {
+  expect parse_offset(each("+09:00", "+0900", "+09")) == 540
+  expect parse_offset("-03:30") == -210
+  expect parse_offset("-00:30") == -30
+  expect parse_offset(each("Z", "+00:00")) == 0
+  expect parse_offset(each("", "9", "09:00", "+24:00", "+09:60", "+5.5", "+09:00:30", "Asia/Tokyo"))
+    is none
+}
+
+test "an arrival without an offset is in the hotel's time already" {
+  text = each("2027-03-10T15:00", "2027-03-10 15:00", "2027-03-10T15:00:00")
+  expect hotel_time(text, each(-600, 0, 540)) == "2027-03-10T15:00:00"
+}
+
+test "an arrival with an offset is moved to the hotel's time" {
+  expect hotel_time("2027-03-10T18:00Z", 540) == "2027-03-11T03:00:00"
+  expect hotel_time("2027-01-01T01:00+05:45", -210) == "2026-12-31T15:45:00"
+  expect hotel_time("9999-12-31T23:00Z", 540) is none
+}
+
+test "an arrival needs a real date, and a time to the minute" {
+  text = each(
+    "",
+    "2027-03-10",
+    "2027-03-10T15",
+    "2027-03-10+09:00",
+    "2027-02-29T15:00",
+    "2027-03-10T25:00",
+    "2027-03-10T15:00:30",
+  )
+  expect parse(text, 0) is none
+}
+
+test "deadlines cross months, years and leap days" {
+  expect deadline("2027-03-10T15:00", 0) == "2027-03-10T15:00:00"
+  expect deadline("2027-03-10T15:00", 14) == "2027-02-24T15:00:00"
+  expect deadline("2028-03-10T15:00", 14) == "2028-02-25T15:00:00"
+  expect deadline("2027-01-01T00:00", 1) == "2026-12-31T00:00:00"
+}
+
+test "the ends of the calendar" {
+  expect deadline("9999-12-31T23:59", schedule.max_days) == "0000-01-01T23:59:00"
+  expect deadline("0000-01-01T00:00", 1) is none
+}
