@@ -2,16 +2,32 @@
 import cli
 import io
 import system
+import ./arrival { Arrival }
 import ./code
+import ./money
 import ./policy { Policy }
+import ./sentences
+import ./stay { Stay }
+import ./timeline { Room }
 
 // Reads hotel cancellation codes, such as 14D1N_3D50P_NS100P.
 type Command =
+  | explain(Explain)         // print the deadlines and charges
   | normalize(codes: Codes)  // print each code in its normal form
+
+data Explain {
+  arrival: Text,       // the date and time of arrival, such as 2027-03-10T15:00
+  offset: Text,        // the hotel's offset from UTC, such as +09:00
+  room: (Text, Text),  // a room's code and nightly prices, such as 3D1N 120+120+130.50
+}
 
 type Codes = List<Text> where it.size > 0
 
 Command is cli.Cli
+
+Explain is cli.Cli {
+  arrival as "--arrival TIME", offset as "--offset OFFSET", room as "--room CODE PRICES"
+}
 
 type BadInput { message: Text }
 
@@ -21,8 +37,34 @@ fn read_policy(text: Str) -> Policy {
   }
 }
 
+// Prices are joined by +, since a comma could be part of a price, as in 1,200 or 99,50.
+fn read_stay(text: Str) -> Stay {
+  nights = text.split('+').map(price => money.parse(price) else fail BadInput {
+    message: "can't read the price \"{price}\": write nightly prices as in 120+120+130.50",
+  })
+
+  Stay.of(nights) else fail BadInput { message: "the prices are too large to add up" }
+}
+
+fn read_arrival(time_text: Str, offset_text: Str) -> Arrival {
+  offset = arrival.parse_offset(offset_text) else fail BadInput {
+    message: "can't read the offset \"{offset_text}\": write it as in +09:00 or -03:30",
+  }
+
+  arrival.parse(time_text, offset) else fail BadInput {
+    message: "can't read the arrival \"{time_text}\": write a date and time as in 2027-03-10T15:00",
+  }
+}
+
+fn explain(options: Explain) -> List<Text> {
+  (code_text, prices) = options.room
+  room = Room { policy: read_policy(code_text), stay: read_stay(prices) }
+  sentences.explain(read_arrival(options.arrival, options.offset), room.timeline())
+}
+
 fn run(command: Command) -> List<Text> uses nothing {
   match command {
+    :explain(options) => explain(options)
     :normalize(codes) => codes.map(text => code.write(read_policy(text)))
   }
 }
@@ -30,7 +72,12 @@ fn run(command: Command) -> List<Text> uses nothing {
 fn main() -> u8 {
   command = cli.read<Command>("cancellation", reject_repeats: true) catch e { return cli.report(e) }
   lines = run(command) catch e {
-    return io.report(2, "cancellation: {system.unquoted_line(e.message)}")
+    message = match e {
+      BadInput(input) => input.message
+      sentences.OffCalendar(deadline) => "the deadline {deadline.days}D is before the year 0"
+    }
+
+    return io.report(2, "cancellation: {system.unquoted_line(message)}")
   }
 
   for line in lines { Console.print(line) }

@@ -24,3 +24,59 @@ test "a bad code is named, and nothing else is printed" with scenarios {
       == refused(`in the code "3D1N_3D2N", 3D has two different penalties`)
   })
 }
+
+const in_tokyo = "--arrival 2027-03-10T15:00 --offset +09:00"
+
+test "explain gives the spec's example in sentences" with scenarios {
+  with_tool(() => {
+    expect run_command("explain {in_tokyo} --room 14D1N_3D50P_NS100P 120+120+130.50") == printed("""
+      Arrival is on Wednesday 10 March 2027 at 15:00. All times are the hotel's (UTC+09:00).
+      The stay costs 370.50.
+
+      Before Wednesday 24 February 2027 at 15:00, cancelling is free.
+      From Wednesday 24 February 2027 at 15:00, cancelling costs 120.00.
+      From Sunday 7 March 2027 at 15:00, cancelling costs 185.25.
+      Not showing up costs 370.50, the full price.
+      """)
+  })
+}
+
+test "deadlines have the hotel's date, and a later term may cost less" with scenarios {
+  with_tool(() => {
+    expect run_command("explain --arrival 2027-03-10T02:00Z --offset -03:30 --room 14D1N_3D50P 80")
+      == printed("""
+        Arrival is on Tuesday 9 March 2027 at 22:30. All times are the hotel's (UTC-03:30).
+        The stay costs 80.00.
+
+        Before Tuesday 23 February 2027 at 22:30, cancelling is free.
+        From Tuesday 23 February 2027 at 22:30, cancelling costs 80.00, the full price.
+        From Saturday 6 March 2027 at 22:30, cancelling costs 40.00.
+        Not showing up costs 40.00.
+        """)
+  })
+}
+
+test "a deadline that doesn't change the charge isn't mentioned" with scenarios {
+  with_tool(() => {
+    expect run_command("explain {in_tokyo} --room 7D1N_NS2N 0+90+90").stdout
+      .ends_with("\n\nAt any time, cancelling is free.\nNot showing up costs 90.00.\n")
+  })
+}
+
+test "explain says which input it can't use" with scenarios {
+  with_tool(() => {
+    expect run_command("explain {in_tokyo} --room 3D1N 900+1,200")
+      == refused(`can't read the price "1,200": write nightly prices as in 120+120+130.50`)
+    expect run_command("explain {in_tokyo} --room 3D1N ''")
+      == refused(`can't read the price "": write nightly prices as in 120+120+130.50`)
+    expect run_command("explain {in_tokyo} --room 3D1N 92233720368547758.07+0.01")
+      == refused("the prices are too large to add up")
+    expect run_command("explain {in_tokyo} --room 999999D1N 90")
+      == refused("the deadline 999999D is before the year 0")
+    expect run_command("explain --arrival 2027-03-10 --offset Z --room 3D1N 90") == refused(
+      `can't read the arrival "2027-03-10": write a date and time as in 2027-03-10T15:00`
+    )
+    expect run_command("explain --arrival 2027-03-10T15:00 --offset JST --room 3D1N 90")
+      == refused(`can't read the offset "JST": write it as in +09:00 or -03:30`)
+  })
+}

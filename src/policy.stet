@@ -10,6 +10,16 @@ pub type Term = Step<Penalty>
 
 pub data Policy { cancellation: Schedule<Penalty>, no_show: Penalty }
 
+// Each way to give up a room: cancelling with some notice, or not showing up.
+pub type Occasion = cancellation(Duration) | no_show
+
+pub spec fn Policy.penalty(self, occasion: Occasion) -> Penalty {
+  match occasion {
+    :cancellation(notice) => @cancellation.at(notice)
+    :no_show => @no_show
+  }
+}
+
 // Two terms give different penalties for this deadline.
 pub data Conflict { days: Days }
 

@@ -47,3 +47,22 @@ pub fn Schedule.set_from(edit self, days: Days, value: T) {
 
   if value != @final_value() { @steps.push(Step { days, value }) }
 }
+
+pub fn Schedule.map<T: Equal + Plain, U: Equal + Plain>(
+  self,
+  convert: pure fn(T) -> U,
+) -> Schedule<U> {
+  claim every notice: Duration { result.at(notice) == convert(@at(notice)) }
+
+  var converted = constant(convert(@initial))
+  for at, step in @steps {
+    invariant every done in converted.steps { at > 0 and done.days >= @steps[at - 1].days }
+    invariant every notice: Duration {
+      converted.at(notice) == convert(value_at(@initial, @steps[..at], notice))
+    }
+
+    converted.set_from(step.days, convert(step.value))
+  }
+
+  converted
+}

@@ -1,0 +1,46 @@
+// Puts deadlines and charges into plain sentences.
+import zone { LocalTime }
+import ./arrival { Arrival }
+import ./money { Amount }
+import ./schedule { Days }
+import ./timeline { Timeline }
+
+// This deadline is too long before the arrival to have a date.
+pub data OffCalendar { days: Days }
+
+pub fn explain(arrival: Arrival, charges: Timeline) -> List<Text> {
+  var lines: List<Text> = [introduction(arrival), "The stay costs {charges.price}.", ""]
+  for (period, charge) in periods(arrival, charges.cancellation) {
+    lines.push("{period}, cancelling {cost(charge, charges.price)}.")
+  }
+
+  lines.push("Not showing up {cost(charges.no_show, charges.price)}.")
+  lines
+}
+
+fn cost(charge: Amount, price: Amount) -> Text {
+  if charge == 0 { return "is free" }
+  if charge == price { "costs {charge}, the full price" } else { "costs {charge}" }
+}
+
+fn introduction(arrival: Arrival) -> Text {
+  sign = if arrival.offset < 0 { "-" } else { "+" }
+  minutes = arrival.offset.abs()
+  offset = "{sign}{(minutes / 60).zero_pad(2)}:{(minutes % 60).zero_pad(2)}"
+  "Arrival is on {date_and_time(arrival.local)}. All times are the hotel's (UTC{offset})."
+}
+
+// Pairs each of a schedule's values with the words for when it begins to apply.
+fn periods<T: Equal + Plain>(arrival: Arrival, values: schedule.Schedule<T>) -> List<(Text, T)> {
+  first = values.steps.first() else return [("At any time", values.initial)]
+  [("Before {deadline(arrival, first.days)}", values.initial)]
+    + values.steps.map(step => ("From {deadline(arrival, step.days)}", step.value))
+}
+
+fn deadline(arrival: Arrival, days: Days) -> Text {
+  date_and_time(arrival.deadline(days) else fail OffCalendar { days })
+}
+
+fn date_and_time(local: LocalTime) -> Text {
+  zone.format("%A %-d %B %Y at %H:%M", local.date.at(local.time))
+}
