@@ -16,17 +16,18 @@ type Command =
   | normalize(codes: Codes)  // print each code in its normal form
 
 data Explain {
-  arrival: Text,       // the date and time of arrival, such as 2027-03-10T15:00
-  offset: Text,        // the hotel's offset from UTC, such as +09:00
-  room: (Text, Text),  // a room's code and nightly prices, such as 3D1N 120+120+130.50
+  arrival: Text,  // the date and time of arrival, such as 2027-03-10T15:00
+  offset: Text,   // the hotel's offset from UTC, such as +09:00
+  rooms: Rooms,   // each room's code and nightly prices, such as 3D1N 120+120+130.50
 }
 
+type Rooms = List<(Text, Text)> where it.size > 0, "give at least one"
 type Codes = List<Text> where it.size > 0
 
 Command is cli.Cli
 
 Explain is cli.Cli {
-  arrival as "--arrival TIME", offset as "--offset OFFSET", room as "--room CODE PRICES"
+  arrival as "--arrival TIME", offset as "--offset OFFSET", rooms as "--room CODE PRICES"
 }
 
 type BadInput { message: Text }
@@ -57,9 +58,14 @@ fn read_arrival(time_text: Str, offset_text: Str) -> Arrival {
 }
 
 fn explain(options: Explain) -> List<Text> {
-  (code_text, prices) = options.room
-  room = Room { policy: read_policy(code_text), stay: read_stay(prices) }
-  sentences.explain(read_arrival(options.arrival, options.offset), room.timeline())
+  rooms = options.rooms.map(((text, prices)) => Room {
+    policy: read_policy(text),
+    stay: read_stay(prices),
+  })
+
+  merged = timeline.merge(rooms)
+    else fail BadInput { message: "the rooms' prices are too large to add up" }
+  sentences.explain(read_arrival(options.arrival, options.offset), merged)
 }
 
 fn run(command: Command) -> List<Text> uses nothing {

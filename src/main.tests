@@ -80,3 +80,36 @@ test "explain says which input it can't use" with scenarios {
       == refused(`can't read the offset "JST": write it as in +09:00 or -03:30`)
   })
 }
+
+test "several rooms share one timeline" with scenarios {
+  rooms = "--room 14D1N_3D50P_NS100P 120+120+130.50 --room 7D25P_3D100P 90+90"
+  with_tool(() => {
+    expect run_command("explain {in_tokyo} {rooms}") == printed("""
+      Arrival is on Wednesday 10 March 2027 at 15:00. All times are the hotel's (UTC+09:00).
+      The stay costs 550.50.
+
+      Before Wednesday 24 February 2027 at 15:00, cancelling is free.
+      From Wednesday 24 February 2027 at 15:00, cancelling costs 120.00.
+      From Wednesday 3 March 2027 at 15:00, cancelling costs 165.00.
+      From Sunday 7 March 2027 at 15:00, cancelling costs 365.25.
+      Not showing up costs 550.50, the full price.
+      """)
+  })
+}
+
+test "each room's charge is rounded and capped by itself" with scenarios {
+  with_tool(() => {
+    expect run_command("explain {in_tokyo} --room NS50P 10.01 --room NS50P 10.01").stdout
+      .ends_with("Not showing up costs 10.02.\n")
+    expect run_command("explain {in_tokyo} --room NS2N 10 --room NS0P 500").stdout
+      .ends_with("Not showing up costs 10.00.\n")
+  })
+}
+
+test "explain needs a room, and a total that fits" with scenarios {
+  with_tool(() => {
+    expect run_command("explain {in_tokyo}") == refused("--room: give at least one (see --help)")
+    expect run_command("explain {in_tokyo} --room 3D1N 92233720368547758.07 --room 3D1N 0.01")
+      == refused("the rooms' prices are too large to add up")
+  })
+}

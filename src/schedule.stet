@@ -34,7 +34,11 @@ pub fn constant<T: Equal + Plain>(value: T) -> Schedule<T> {
   Schedule { initial: value, steps: [] }
 }
 
-pub fn Schedule.final_value(self) -> T { @steps.last()?.value else @initial }
+fn Schedule.value_after(self, step_count: Size) -> T {
+  if step_count == 0 { @initial } else { @steps[step_count - 1].value }
+}
+
+pub fn Schedule.final_value(self) -> T { @value_after(@steps.size) }
 
 // Sets the value from a deadline on. Deadlines have to be given from the earliest to the latest.
 pub fn Schedule.set_from(edit self, days: Days, value: T) {
@@ -65,4 +69,34 @@ pub fn Schedule.map<T: Equal + Plain, U: Equal + Plain>(
   }
 
   converted
+}
+
+// Pairs the values that two schedules have at the same moments.
+pub fn Schedule.zip(self, other: Schedule<T>) -> Schedule<(T, T)> {
+  claim every notice: Duration { result.at(notice) == (@at(notice), other.at(notice)) }
+
+  var pairs = constant((@initial, other.initial)), i = 0, j = 0
+  while i < @steps.size or j < other.steps.size {
+    invariant 0 <= i <= @steps.size and 0 <= j <= other.steps.size
+    invariant every done in pairs.steps {
+      (i == @steps.size or done.days > @steps[i].days)
+        and (j == other.steps.size or done.days > other.steps[j].days)
+    }
+
+    invariant every notice: Duration {
+      pairs.at(notice)
+        == (
+          value_at(@initial, @steps[..i], notice),
+          value_at(other.initial, other.steps[..j], notice),
+        )
+    }
+
+    // Take the earliest deadline that's left, from both schedules if they share it.
+    days = max(@steps.get(i)?.days else 0, other.steps.get(j)?.days else 0)
+    if @steps.get(i)?.days == days { i += 1 }
+    if other.steps.get(j)?.days == days { j += 1 }
+    pairs.set_from(days, (@value_after(i), other.value_after(j)))
+  }
+
+  pairs
 }

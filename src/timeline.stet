@@ -35,3 +35,44 @@ pub fn Room.timeline(self) -> Timeline {
     no_show: @stay.charge(@policy.no_show),
   }
 }
+
+// The timeline for giving up all the rooms at once. It's none if their prices are too large to add
+// up.
+pub fn merge(rooms: [Room]) -> Timeline? {
+  claim (result is none) == (rooms.sum(room => room.stay.price).units > Int.max_value())
+  claim if result is some(merged) {
+    merged.price == rooms.sum(room => room.stay.price) and every occasion: Occasion {
+      merged.cost(occasion) == rooms.sum(room => room.cost(occasion))
+    }
+  }
+
+  var merged = Timeline { price: 0, cancellation: schedule.constant<Amount>(0), no_show: 0 }
+  for at, added in rooms {
+    invariant merged.price == rooms[..at].sum(room => room.stay.price)
+    invariant every occasion: Occasion {
+      merged.cost(occasion) == rooms[..at].sum(room => room.cost(occasion))
+    }
+
+    merged = try merged.plus(added.timeline())
+  }
+
+  merged
+}
+
+fn Timeline.plus(self, other: Timeline) -> Timeline? {
+  claim result?.price == @price.checked_add(other.price)
+  claim if result is some(both) {
+    every occasion: Occasion {
+      both.cost(occasion) == @cost(occasion) + other.cost(occasion)
+    }
+  }
+
+  // No charge is above its price, so if the prices can be added then so can the charges.
+  price = try @price.checked_add(other.price)
+  Timeline {
+    price,
+    cancellation: @cancellation.zip(other.cancellation)
+      .map(((ours, theirs)) => Amount(ours + theirs)),
+    no_show: @no_show + other.no_show,
+  }
+}
