@@ -22,6 +22,9 @@ pub type Schedule<T: Equal + Plain> { pub readonly initial: T, pub readonly step
   }
 
 spec fn value_at<T: Equal + Plain>(initial: T, steps: [Step<T>], notice: Duration) -> T {
+  claim result == initial
+    or any step in steps { is_reached(step.days, notice) and result == step.value }
+
   last = steps.last() else return initial
   if is_reached(last.days, notice) { return last.value }
   value_at(initial, steps[..steps.size - 1], notice)
@@ -99,4 +102,24 @@ pub fn Schedule.zip(self, other: Schedule<T>) -> Schedule<(T, T)> {
   }
 
   pairs
+}
+
+// Whether the value passes the test at some moment.
+pub fn Schedule.is_ever(self, passes: pure fn(T) -> Bool) -> Bool {
+  claim result == any notice: Duration { passes(@at(notice)) }
+
+  proof every_value_is_used(self)
+  passes(@initial) or @steps.any(step => passes(step.value))
+}
+
+proof fn every_value_is_used<T: Equal + Plain>(values: Schedule<T>) {
+  claim values.at(24h * (max_days + 1)) == values.initial
+  claim every step in values.steps { values.at(24h * step.days) == step.value }
+
+  prove every n in 0..=values.steps.size {
+    every i in 0..n {
+      value_at(values.initial, values.steps[..n], 24h * values.steps[i].days)
+        == values.steps[i].value
+    }
+  }
 }
