@@ -4,6 +4,7 @@ import io
 import system
 import ./arrival { Arrival }
 import ./code
+import ./comparison
 import ./money
 import ./policy { Policy }
 import ./sentences
@@ -12,13 +13,20 @@ import ./timeline { Room }
 
 // Reads hotel cancellation codes, such as 14D1N_3D50P_NS100P.
 type Command =
-  | explain(Explain)         // print the deadlines and charges
-  | normalize(codes: Codes)  // print each code in its normal form
+  | explain(Explain)                             // print the deadlines and charges
+  | normalize(codes: Codes)                      // print each code in its normal form
+  | compare(first: Text, second: Text, Compare)  // say which of two codes is more generous
 
 data Explain {
   arrival: Text,  // the date and time of arrival, such as 2027-03-10T15:00
   offset: Text,   // the hotel's offset from UTC, such as +09:00
   rooms: Rooms,   // each room's code and nightly prices, such as 3D1N 120+120+130.50
+}
+
+data Compare {
+  arrival: Text,  // the date and time of arrival, such as 2027-03-10T15:00
+  offset: Text,   // the hotel's offset from UTC, such as +09:00
+  prices: Text,   // the nightly prices, such as 120+120+130.50
 }
 
 type Rooms = List<(Text, Text)> where it.size > 0, "give at least one"
@@ -28,6 +36,10 @@ Command is cli.Cli
 
 Explain is cli.Cli {
   arrival as "--arrival TIME", offset as "--offset OFFSET", rooms as "--room CODE PRICES"
+}
+
+Compare is cli.Cli {
+  arrival as "--arrival TIME", offset as "--offset OFFSET", prices as "--prices PRICES"
 }
 
 type BadInput { message: Text }
@@ -68,10 +80,16 @@ fn explain(options: Explain) -> List<Text> {
   sentences.explain(read_arrival(options.arrival, options.offset), merged)
 }
 
+fn compare(first: Str, second: Str, options: Compare) -> List<Text> {
+  compared = comparison.compare(read_policy(first), read_policy(second), read_stay(options.prices))
+  sentences.compare(read_arrival(options.arrival, options.offset), compared)
+}
+
 fn run(command: Command) -> List<Text> uses nothing {
   match command {
     :explain(options) => explain(options)
     :normalize(codes) => codes.map(text => code.write(read_policy(text)))
+    :compare(first, second, options) => compare(first, second, options)
   }
 }
 

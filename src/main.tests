@@ -113,3 +113,33 @@ test "explain needs a room, and a total that fits" with scenarios {
       == refused("the rooms' prices are too large to add up")
   })
 }
+
+test "compare sets the charges side by side" with scenarios {
+  command = "compare 14D1N_3D50P_NS100P 7D100P {in_tokyo} --prices 120+120+130.50"
+  with_tool(() => {
+    expect run_command(command) == printed("""
+      Arrival is on Wednesday 10 March 2027 at 15:00. All times are the hotel's (UTC+09:00).
+      The stay costs 370.50.
+
+      Before Wednesday 24 February 2027 at 15:00, cancelling is free under both.
+      From Wednesday 24 February 2027 at 15:00, cancelling costs 120.00 under the first and 0.00 under the second.
+      From Wednesday 3 March 2027 at 15:00, cancelling costs 120.00 under the first and 370.50 under the second.
+      From Sunday 7 March 2027 at 15:00, cancelling costs 185.25 under the first and 370.50 under the second.
+      Not showing up costs 370.50 under both.
+
+      Neither policy is more generous for this stay: each sometimes costs less.
+      """)
+  })
+}
+
+test "compare ends with its verdict" with scenarios {
+  (codes, verdict) = each(
+    ("3D1N 7D1N", "The first policy is more generous for this stay."),
+    ("7D1N 3D1N", "The second policy is more generous for this stay."),
+    ("3D1N 3D50P", "The two policies always cost the same for this stay."),
+  )
+  with_tool(() => {
+    expect run_command("compare {codes} {in_tokyo} --prices 90+90").stdout
+      .ends_with("\n\n{verdict}\n")
+  })
+}

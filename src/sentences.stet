@@ -1,15 +1,16 @@
 // Puts deadlines and charges into plain sentences.
 import zone { LocalTime }
 import ./arrival { Arrival }
+import ./comparison { Comparison, Verdict }
 import ./money { Amount }
-import ./schedule { Days }
+import ./schedule { Days, Schedule }
 import ./timeline { Timeline }
 
 // This deadline is too long before the arrival to have a date.
 pub data OffCalendar { days: Days }
 
 pub fn explain(arrival: Arrival, charges: Timeline) -> List<Text> {
-  var lines: List<Text> = [introduction(arrival), "The stay costs {charges.price}.", ""]
+  var lines = introduction(arrival, charges.price)
   for (period, charge) in periods(arrival, charges.cancellation) {
     lines.push("{period}, cancelling {cost(charge, charges.price)}.")
   }
@@ -23,15 +24,47 @@ fn cost(charge: Amount, price: Amount) -> Text {
   if charge == price { "costs {charge}, the full price" } else { "costs {charge}" }
 }
 
-fn introduction(arrival: Arrival) -> Text {
+pub fn compare(arrival: Arrival, compared: Comparison) -> List<Text> {
+  var lines = introduction(arrival, compared.price)
+  for (period, charges) in periods(arrival, compared.cancellation) {
+    lines.push("{period}, cancelling {both_costs(charges)}.")
+  }
+
+  lines.push("Not showing up {both_costs(compared.no_show)}.")
+  lines.push("")
+  lines.push(conclusion(compared.verdict))
+  lines
+}
+
+fn both_costs(charges: (Amount, Amount)) -> Text {
+  (first, second) = charges
+  if first != second {
+    return "costs {first} under the first and {second} under the second"
+  }
+
+  if first == 0 { "is free under both" } else { "costs {first} under both" }
+}
+
+table conclusion(verdict: Verdict) -> Str {
+  :same                 => "The two policies always cost the same for this stay."
+  :first_more_generous  => "The first policy is more generous for this stay."
+  :second_more_generous => "The second policy is more generous for this stay."
+  :mixed                => "Neither policy is more generous for this stay: each sometimes costs less."
+}
+
+fn introduction(arrival: Arrival, price: Amount) -> List<Text> {
   sign = if arrival.offset < 0 { "-" } else { "+" }
   minutes = arrival.offset.abs()
   offset = "{sign}{(minutes / 60).zero_pad(2)}:{(minutes % 60).zero_pad(2)}"
-  "Arrival is on {date_and_time(arrival.local)}. All times are the hotel's (UTC{offset})."
+  [
+    "Arrival is on {date_and_time(arrival.local)}. All times are the hotel's (UTC{offset}).",
+    "The stay costs {price}.",
+    "",
+  ]
 }
 
 // Pairs each of a schedule's values with the words for when it begins to apply.
-fn periods<T: Equal + Plain>(arrival: Arrival, values: schedule.Schedule<T>) -> List<(Text, T)> {
+fn periods<T: Equal + Plain>(arrival: Arrival, values: Schedule<T>) -> List<(Text, T)> {
   first = values.steps.first() else return [("At any time", values.initial)]
   [("Before {deadline(arrival, first.days)}", values.initial)]
     + values.steps.map(step => ("From {deadline(arrival, step.days)}", step.value))
