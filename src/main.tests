@@ -1,5 +1,6 @@
 // These tests run the real main on a simulated machine.
 import server/scenarios { CommandResult, run_command }
+import ./model
 
 fn with_tool(scene: fn()) { scenarios.run(main, autostart: false, scene) }
 
@@ -141,5 +142,52 @@ test "compare ends with its verdict" with scenarios {
   with_tool(() => {
     expect run_command("compare {codes} {in_tokyo} --prices 90+90").stdout
       .ends_with("\n\n{verdict}\n")
+  })
+}
+
+test "explain matches the model" (
+  first: (model.Code, model.Prices),
+  others: List<(model.Code, model.Prices)>,
+) with scenarios {
+  rooms = [first] + others
+  total = rooms.sum(((_, prices)) => prices.total())
+  expected = model.report(total, event => {
+    cents = rooms.sum(((terms, prices)) => model.charge(terms, prices, event))
+    if cents == 0 { return "is free" }
+    "costs {model.amount(cents)}{if cents == total { ", the full price" } else { "" }}"
+  })
+
+  arguments =
+    rooms.map(((terms, prices)) => "--room {terms.argument()} {prices.argument()}").join(" ")
+  with_tool(() => {
+    expect run_command("explain {model.arrival_options} {arguments}") == printed(expected)
+  })
+}
+
+test "compare matches the model" (first: model.Code, second: model.Code, prices: model.Prices)
+    with scenarios {
+  var costs_less = false, costs_more = false
+  expected = model.report(prices.total(), event => {
+    a = model.charge(first, prices, event)
+    b = model.charge(second, prices, event)
+    if a == b {
+      return if a == 0 { "is free under both" } else { "costs {model.amount(a)} under both" }
+    }
+
+    if a < b { costs_less = true } else { costs_more = true }
+    "costs {model.amount(a)} under the first and {model.amount(b)} under the second"
+  })
+
+  verdict = match (costs_less, costs_more) {
+    (false, false) => "The two policies always cost the same for this stay."
+    (true, false) => "The first policy is more generous for this stay."
+    (false, true) => "The second policy is more generous for this stay."
+    (true, true) => "Neither policy is more generous for this stay: each sometimes costs less."
+  }
+
+  arguments = "{first.argument()} {second.argument()} --prices {prices.argument()}"
+  with_tool(() => {
+    expect run_command("compare {model.arrival_options} {arguments}")
+      == printed("{expected}\n\n{verdict}")
   })
 }
