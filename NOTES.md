@@ -4,6 +4,7 @@
 - **May a charge fall as the arrival gets closer?** On a one-night stay, `14D1N_3D50P` asks for the whole price from 14 days out, and for half from 3 days. The code is taken at its word: each term replaces the one before it. A supplier might mean the highest charge so far.
 - **At what time of day is a deadline?** At the arrival's time of day, so `3D` before 10 March at 15:00 is 7 March at 15:00. A supplier might count from midnight.
 - **What does a no-show cost if the code has no `NS` term?** The same as the term nearest to the arrival, so that no charge is invented. A supplier might mean the whole stay.
+- **When does a late cancellation become a no-show?** A code doesn't say, so that's left to the hotel. The last term has no end, `0D` begins at the arrival time, and a no-show is priced separately.
 - **Which nights does `2N` charge if their prices differ?** The first two, and not the average or the dearest.
 - **Can merged rooms have different arrivals or hotels?** No. They share one arrival and one offset, and each has its own code, prices and number of nights.
 
@@ -14,3 +15,17 @@
 4. The timeline for several rooms is, at every moment, the sum of what each room would cost me.
 5. Normalizing a code never changes what I'd pay.
 6. A policy is called more generous only if it never costs me more, even for a no-show, and sometimes costs me less.
+
+## Other rules
+- Cancelling exactly at a deadline already costs the new charge.
+- The hotel has one fixed offset, so daylight saving isn't applied. If its clocks change between a deadline and the arrival, the deadline keeps the arrival's time of day, and only the given offset is shown.
+- An arrival needs a time of day, to the minute. One with an offset of its own, such as `2027-03-10T06:00Z`, is moved to the hotel's time.
+- A percentage is rounded once for each room, and half a cent goes up.
+- A penalty of more nights than a room has costs that room's whole stay.
+- Percentages are whole numbers, and one above 100 is refused as a likely typing mistake.
+- A term may be repeated, but two different penalties for one deadline, or for a no-show, are refused.
+- `0N` and `0P` both mean free. The normal form writes `0P`, so a code that never charges is `NS0P`.
+- A deadline at which the amount doesn't change isn't printed.
+- Prices have no currency and at most two decimal places. A night may be free.
+- A deadline that would be printed before the year 0 is refused, as is any that's further out than 10,000 years, and a total above 92,233,720,368,547,758.07.
+- `compare` exits with 0 whatever its verdict is.
