@@ -1,5 +1,5 @@
 // Reads and writes codes such as 14D1N_3D50P_NS100P.
-import ./policy { Penalty, Percent, Policy, Term }
+import ./policy { Penalty, Policy, Term }
 import ./schedule { Days }
 
 pub table TermProblem | message: Str {

@@ -75,6 +75,7 @@ fn schedule_of(terms: [Term]) -> Schedule<Penalty> {
       }
     }
 
+    // The schedule means what the terms so far do, even though some of them were left out.
     invariant every notice: Duration { follows(penalties, terms[..at], notice) }
 
     if at == 0 or terms[at - 1].days != term.days {

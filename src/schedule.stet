@@ -63,7 +63,6 @@ pub fn Schedule.map<T: Equal + Plain, U: Equal + Plain>(
 
   var converted = constant(convert(@initial))
   for at, step in @steps {
-    invariant every done in converted.steps { at > 0 and done.days >= @steps[at - 1].days }
     invariant every notice: Duration {
       converted.at(notice) == convert(value_at(@initial, @steps[..at], notice))
     }

@@ -11,11 +11,7 @@ pub fn Stay.of(nights: [Amount]) -> Stay? {
   claim if result is some(stay) { stay.nights == nights }
 
   var price: Amount = 0
-  for at, night in nights {
-    invariant price == nights[..at].sum()
-
-    price = try price.checked_add(night)
-  }
+  for night in nights { price = try price.checked_add(night) }
 
   Stay { nights, price }
 }

@@ -47,14 +47,7 @@ pub fn merge(rooms: [Room]) -> Timeline? {
   }
 
   var merged = Timeline { price: 0, cancellation: schedule.constant<Amount>(0), no_show: 0 }
-  for at, added in rooms {
-    invariant merged.price == rooms[..at].sum(room => room.stay.price)
-    invariant every occasion: Occasion {
-      merged.cost(occasion) == rooms[..at].sum(room => room.cost(occasion))
-    }
-
-    merged = try merged.plus(added.timeline())
-  }
+  for added in rooms { merged = try merged.plus(added.timeline()) }
 
   merged
 }
