@@ -22,6 +22,18 @@ test "an arrival with an offset is moved to the hotel's time" {
   expect hotel_time("9999-12-31T23:00Z", 540) is none
 }
 
+test "an arrival can move by two days, and only the hotel's date has to be on the calendar" {
+  expect hotel_time("2028-02-28T23:59-23:59", 1439) == "2028-03-01T23:57:00"
+  expect hotel_time("2028-03-01T00:00+23:59", -1439) == "2028-02-28T00:02:00"
+  expect hotel_time("0000-01-01T00:00+01:00", 60) == "0000-01-01T00:00:00"
+  expect hotel_time("0000-01-01T00:00+01:00", 59) is none
+}
+
+test "24:00 is the midnight at the end of the day" {
+  expect hotel_time("2027-12-31T24:00", 540) == "2028-01-01T00:00:00"
+  expect hotel_time("9999-12-31T24:00", 540) is none
+}
+
 test "an arrival needs a real date, and a time to the minute" {
   text = each(
     "",
@@ -31,6 +43,8 @@ test "an arrival needs a real date, and a time to the minute" {
     "2027-02-29T15:00",
     "2027-03-10T25:00",
     "2027-03-10T15:00:30",
+    "2027-03-10T15:00:00.001",
+    "2027-03-10T15:00:00.000000001",
   )
   expect parse(text, 0) is none
 }
