@@ -1,6 +1,7 @@
 // These tests run the real main on a simulated machine.
 import server/scenarios { CommandResult, run_command }
 import ./model
+import ./model_calendar
 
 fn with_tool(scene: fn()) { scenarios.run(main, autostart: false, scene) }
 
@@ -145,29 +146,45 @@ test "compare ends with its verdict" with scenarios {
   })
 }
 
-test "explain matches the model" (
-  first: (model.Code, model.Prices),
-  others: List<(model.Code, model.Prices)>,
-) with scenarios {
-  rooms = [first] + others
+fn expected_explanation(
+  arrival: model_calendar.Arrival,
+  rooms: [(model.Code, model.Prices)],
+) -> CommandResult {
   total = rooms.sum(((_, prices)) => prices.total())
-  expected = model.report(total, event => {
+  report = model.report(arrival, rooms.map(((terms, _)) => terms), total, event => {
     cents = rooms.sum(((terms, prices)) => model.charge(terms, prices, event))
     if cents == 0 { return "is free" }
     "costs {model.amount(cents)}{if cents == total { ", the full price" } else { "" }}"
-  })
+  }) catch refusal {
+    return refused(refusal.message)
+  }
 
+  printed(report)
+}
+
+test "explain matches the model" (
+  arrival: model_calendar.Arrival,
+  first: (model.Code, model.Prices),
+  others: List<(model.Code, model.Prices)>,
+) with scenarios {
+  reach = each(model.reaches)
+  rooms = ([first] + others).map(((terms, prices)) => (terms.within(reach), prices))
   arguments =
     rooms.map(((terms, prices)) => "--room {terms.argument()} {prices.argument()}").join(" ")
   with_tool(() => {
-    expect run_command("explain {model.arrival_options} {arguments}") == printed(expected)
+    expect run_command("explain {arrival.options()} {arguments}")
+      == expected_explanation(arrival, rooms)
   })
 }
 
-test "compare matches the model" (first: model.Code, second: model.Code, prices: model.Prices)
-    with scenarios {
+fn expected_comparison(
+  arrival: model_calendar.Arrival,
+  first: model.Code,
+  second: model.Code,
+  prices: model.Prices,
+) -> CommandResult {
   var costs_less = false, costs_more = false
-  expected = model.report(prices.total(), event => {
+  report = model.report(arrival, [first, second], prices.total(), event => {
     a = model.charge(first, prices, event)
     b = model.charge(second, prices, event)
     if a == b {
@@ -176,7 +193,9 @@ test "compare matches the model" (first: model.Code, second: model.Code, prices:
 
     if a < b { costs_less = true } else { costs_more = true }
     "costs {model.amount(a)} under the first and {model.amount(b)} under the second"
-  })
+  }) catch refusal {
+    return refused(refusal.message)
+  }
 
   verdict = match (costs_less, costs_more) {
     (false, false) => "The two policies always cost the same for this stay."
@@ -185,9 +204,19 @@ test "compare matches the model" (first: model.Code, second: model.Code, prices:
     (true, true) => "Neither policy is more generous for this stay: each sometimes costs less."
   }
 
+  printed("{report}\n\n{verdict}")
+}
+
+test "compare matches the model" (
+  arrival: model_calendar.Arrival,
+  codes: (model.Code, model.Code),
+  prices: model.Prices,
+) with scenarios {
+  reach = each(model.reaches)
+  (first, second) = (codes.0.within(reach), codes.1.within(reach))
   arguments = "{first.argument()} {second.argument()} --prices {prices.argument()}"
   with_tool(() => {
-    expect run_command("compare {model.arrival_options} {arguments}")
-      == printed("{expected}\n\n{verdict}")
+    expect run_command("compare {arrival.options()} {arguments}")
+      == expected_comparison(arrival, first, second, prices)
   })
 }

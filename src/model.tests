@@ -1,8 +1,12 @@
 // A slow model of the program, which works out each day's charge from scratch in whole cents. It
 // shares no code with the program.
+import ./model_calendar { Arrival }
 
-// The ranges are small, so that deadlines often coincide and charges often tie.
-type Day = Int where 0 <= it <= 6
+const furthest_deadline = 3_652_424
+
+type Day = Int where 0 <= it <= furthest_deadline
+
+// These ranges are small, so that charges often tie.
 type NightCount = Int where 0 <= it <= 5
 type Percentage = Int where 0 <= it <= 100
 type Fee = nights(NightCount) | percent(Percentage)
@@ -10,10 +14,16 @@ type Fee = nights(NightCount) | percent(Percentage)
 pub data Code { fees: Map<Day, Fee>, no_show: Fee? } where fees.size > 0 or no_show is not none
 pub data Prices { cents: List<u16> } where 1 <= cents.size <= 4
 
+// How many days out a test's deadlines may be. Within a week they often coincide, and at the
+// furthest they're often before the year 0.
+pub const reaches = [6, 800, 700_000, furthest_deadline]
+
+pub fn Code.within(self, reach: Int) -> Code {
+  Code { ..self, fees: Map.of_pairs(@fees.map((day, fee) => (Day(day % (reach + 1)), fee))) }
+}
+
 // The traveler cancels exactly this many days before the arrival, or doesn't show up.
 pub type Event = cancel(Int) | no_show
-
-pub const before_every_deadline = 7
 
 pub fn charge(code: Code, prices: Prices, event: Event) -> Int {
   match event {
@@ -23,11 +33,8 @@ pub fn charge(code: Code, prices: Prices, event: Event) -> Int {
       charge(code, prices, :cancel(0))
     }
     :cancel(days) => {
-      for day in days..before_every_deadline {
-        if code.fees.get(day) is some(fee) { return fee.cents(prices) }
-      }
-
-      0
+      nearest = code.fees.keys().filter(day => day >= days).min() else return 0
+      code.fees[nearest].cents(prices)
     }
   }
 }
@@ -58,33 +65,29 @@ fn Fee.argument(self) -> Text {
   }
 }
 
-// In UTC, this is still the day before.
-pub const arrival_options = "--arrival 2028-03-03T01:30 --offset +05:45"
+// Why the program should print nothing but this message.
+pub data Refusal { message: Text }
 
-const dates: [Str; 7] = [
-  "Friday 3 March",
-  "Thursday 2 March",
-  "Wednesday 1 March",
-  "Tuesday 29 February",
-  "Monday 28 February",
-  "Sunday 27 February",
-  "Saturday 26 February",
-]
+// The expected output, which has a line for each deadline at which `describe` says something new.
+pub fn report(arrival: Arrival, codes: [Code], total: Int, describe: fn(Event) -> Text) -> Text {
+  arrives = arrival.shown(0) else fail Refusal {
+    message: "can't read the arrival \"{arrival.text()}\": write a date and time as in 2027-03-10T15:00",
+  }
 
-// The expected output, which has a line for each day on which `describe` says something new.
-pub fn report(total: Int, describe: fn(Event) -> Text) -> Text {
   var opening = "At any time", changes = ""
-  for day in reverse 0..before_every_deadline {
+  for day in reverse Set.of(codes.flat_map(code => code.fees.keys())).keys().sorted() {
     if describe(:cancel(day)) == describe(:cancel(day + 1)) { continue }
-    if changes.is_empty() { opening = "Before {dates[day]} 2028 at 01:30" }
-    changes += "From {dates[day]} 2028 at 01:30, cancelling {describe(:cancel(day))}.\n"
+    date = arrival.shown(day)
+      else fail Refusal { message: "the deadline {day}D is before the year 0" }
+    if changes.is_empty() { opening = "Before {date}" }
+    changes += "From {date}, cancelling {describe(:cancel(day))}.\n"
   }
 
   """
-    Arrival is on Friday 3 March 2028 at 01:30. All times are the hotel's (UTC+05:45).
+    Arrival is on {arrives}. All times are the hotel's (UTC{arrival.offset_text()}).
     The stay costs {amount(total)}.
 
-    {opening}, cancelling {describe(:cancel(before_every_deadline))}.
+    {opening}, cancelling {describe(:cancel(furthest_deadline + 1))}.
     {changes}Not showing up {describe(:no_show)}.
     """
 }

@@ -1,0 +1,126 @@
+// The model's calendar and clock. It counts a month at a time, and uses no library for dates.
+
+// The year may be outside 0 to 9999.
+data Date { year: Int, month: Int, day: Int }
+
+fn days_in(year: Int, month: Int) -> Int {
+  is_leap = year % 4 == 0 and (year % 100 != 0 or year % 400 == 0)
+  [31, if is_leap { 29 } else { 28 }, 31, 30, 31, 30, 31, 31, 30, 31, 30, 31][month - 1]
+}
+
+fn Date.plus(self, days: Int) -> Date {
+  var year = @year, month = @month, day = @day + days
+  while day < 1 {
+    if month == 1 {
+      year -= 1
+      month = 12
+    } else {
+      month -= 1
+    }
+
+    day += days_in(year, month)
+  }
+
+  while day > days_in(year, month) {
+    day -= days_in(year, month)
+    if month == 12 {
+      year += 1
+      month = 1
+    } else {
+      month += 1
+    }
+  }
+
+  Date { year, month, day }
+}
+
+// This is Zeller's congruence. The weekdays repeat every 400 years.
+fn Date.weekday(self) -> Str {
+  (year, month) = if @month < 3 { (@year + 399, @month + 12) } else { (@year, @month) }
+  index = (@day + 13 * (month + 1) / 5 + year + year / 4 - year / 100 + year / 400) % 7
+  ["Saturday", "Sunday", "Monday", "Tuesday", "Wednesday", "Thursday", "Friday"][index]
+}
+
+const months =
+  "January February March April May June July August September October November December"
+
+const day_minutes = 24 * 60
+
+fn clock(minutes: Int) -> Text { "{(minutes / 60).zero_pad(2)}:{(minutes % 60).zero_pad(2)}" }
+
+// Generated numbers lean to the ends of their range, so likely years have a case of their own.
+type LikelyYear = Int where 1999 <= it <= 2101
+type AnyYear = Int where 0 <= it <= 9999
+type Year = likely(LikelyYear) | far(AnyYear)
+type Month = Int where 1 <= it <= 12
+type Day = Int where 1 <= it <= 31
+type Minute = Int where 0 <= it < day_minutes
+
+// The sign is drawn by itself, so that offsets such as -00:30 come up.
+data Offset { is_west: Bool = false, size: Minute }
+
+fn Offset.minutes(self) -> Int {
+  if @is_west { -@size } else { @size }
+}
+
+fn Offset.text(self) -> Text { "{if @minutes() < 0 { "-" } else { "+" }}{clock(@size)}" }
+
+// An arrival as the traveler writes it. A day past the end of its month stands for the last day.
+pub data Arrival {
+  year: Year,
+  month: Month,
+  day: Day,
+  minute: Minute,
+  own_offset: Offset?,
+  hotel_offset: Offset,
+}
+
+fn Arrival.date(self) -> Date {
+  year = match @year {
+    :likely(number) => Int(number)
+    :far(number) => Int(number)
+  }
+
+  Date { year, month: @month, day: min(@day, days_in(year, @month)) }
+}
+
+pub fn Arrival.text(self) -> Text {
+  date = @date()
+  "{date.year.zero_pad(4)}-{date.month.zero_pad(2)}-{date.day.zero_pad(2)}T{clock(@minute)}"
+    + (@own_offset?.text() else "")
+}
+
+pub fn Arrival.offset_text(self) -> Text { @hotel_offset.text() }
+
+pub fn Arrival.options(self) -> Text { "--arrival {@text()} --offset {@offset_text()}" }
+
+// What the hotel's clock shows this many days earlier. It's none outside the years 0 to 9999.
+pub fn Arrival.shown(self, days_before: Int) -> Text? {
+  in_utc = @minute - (@own_offset else @hotel_offset).minutes()
+  at_hotel = in_utc - days_before * day_minutes + @hotel_offset.minutes()
+  date = @date().plus(at_hotel.floor_div(day_minutes))
+  if not 0 <= date.year <= 9999 { return none }
+
+  day = "{date.weekday()} {date.day} {months.words().list()[date.month - 1]}"
+  "{day} {date.year.zero_pad(4)} at {clock(at_hotel.floor_mod(day_minutes))}"
+}
+
+// It's just after a leap day at the hotel, and in UTC it's still the day before.
+const in_kathmandu = Arrival {
+  year: :likely(2028),
+  month: 3,
+  day: 3,
+  minute: 90,
+  own_offset: none,
+  hotel_offset: Offset { size: 345 },
+}
+
+test "the model's calendar has the right dates" {
+  expect in_kathmandu.options() == "--arrival 2028-03-03T01:30 --offset +05:45"
+  expect in_kathmandu.shown(0) == "Friday 3 March 2028 at 01:30"
+  expect in_kathmandu.shown(3) == "Tuesday 29 February 2028 at 01:30"
+  expect in_kathmandu.shown(63) == "Friday 31 December 2027 at 01:30"
+  expect in_kathmandu.shown(46_755) == "Wednesday 28 February 1900 at 01:30"
+  expect Arrival { ..in_kathmandu, own_offset: Offset { size: 540 } }.shown(0)
+    == "Thursday 2 March 2028 at 22:15"
+}
