@@ -24,6 +24,8 @@ test "a bad code is named, and nothing else is printed" with scenarios {
       == refused(`in the code "7D1N_3D150P", "3D150P" is more than 100 percent`)
     expect run_command("normalize 3D1N_3D2N")
       == refused(`in the code "3D1N_3D2N", 3D has two different penalties`)
+    expect run_command("normalize NS1N_3D1N_ns02n")
+      == refused(`in the code "NS1N_3D1N_ns02n", NS has two different penalties`)
   })
 }
 
@@ -218,5 +220,24 @@ test "compare matches the model" (
   with_tool(() => {
     expect run_command("compare {arrival.options()} {arguments}")
       == expected_comparison(arrival, first, second, prices)
+  })
+}
+
+test "the model charges the same for a normalized code as for the one that was typed" (
+  generated: model.Code,
+  prices: model.Prices,
+) with scenarios {
+  typed = generated.within(each(model.reaches))
+  with_tool(() => {
+    output = run_command("normalize {typed.argument()}")
+    text = output.stdout.trim_suffix("\n")
+    expect output == printed(text)
+
+    normalized = model.read_normal_form(text) else panic("{text} isn't in the normal form")
+    for event in model.events([typed, normalized]) {
+      expect model.charge(normalized, prices, event) == model.charge(typed, prices, event)
+    }
+
+    expect run_command("normalize {text}") == output
   })
 }

@@ -1,5 +1,6 @@
 // A slow model of the program, which works out each day's charge from scratch in whole cents. It
 // shares no code with the program.
+import random
 import ./model_calendar { Arrival }
 
 const furthest_deadline = 3_652_424
@@ -11,7 +12,10 @@ type NightCount = Int where 0 <= it <= 5
 type Percentage = Int where 0 <= it <= 100
 type Fee = nights(NightCount) | percent(Percentage)
 
-pub data Code { fees: Map<Day, Fee>, no_show: Fee? } where fees.size > 0 or no_show is not none
+// The seed decides how the code is typed.
+pub data Code { fees: Map<Day, Fee>, no_show: Fee?, seed: u32 = 0 }
+  where fees.size > 0 or no_show is not none
+
 pub data Prices { cents: List<u16> } where 1 <= cents.size <= 4
 
 // How many days out a test's deadlines may be. Within a week they often coincide, and at the
@@ -52,17 +56,86 @@ pub fn amount(cents: Int) -> Text { "{cents / 100}.{(cents % 100).zero_pad(2)}" 
 
 pub fn Prices.argument(self) -> Text { @cents.map(night => amount(night)).join("+") }
 
+// The code as a supplier might type it: in any order and case, with repeats and leading zeros.
 pub fn Code.argument(self) -> Text {
-  var terms = @fees.map((day, fee) => "{day}D{fee.argument()}")
-  if @no_show is some(fee) { terms.push("NS{fee.argument()}") }
+  var rng = random.new(@seed), terms = List<Text>()
+  for day, fee in @fees {
+    for _ in 0..=rng.below(2) { terms.push(typed(day, "D", edit rng) + fee.typed(edit rng)) }
+  }
+
+  if @no_show is some(fee) {
+    for _ in 0..=rng.below(2) {
+      terms.push(in_any_case("NS", edit rng) + fee.typed(edit rng))
+    }
+  }
+
+  rng.shuffle(edit terms)
   terms.join("_")
 }
 
-fn Fee.argument(self) -> Text {
+fn Fee.typed(self, edit rng: random.Rng) -> Text {
   match self {
-    :nights(count) => "{count}N"
-    :percent(percent) => "{percent}P"
+    :nights(0) | :percent(0) => typed(0, if rng.below(2) == 0 { "N" } else { "P" }, edit rng)
+    :nights(count) => typed(count, "N", edit rng)
+    :percent(percent) => typed(percent, "P", edit rng)
   }
+}
+
+// With 20 zeros, a number has more digits than any that fits in an Int.
+fn typed(number: Int, unit: Str, edit rng: random.Rng) -> Text {
+  zeros = "0".repeat([0, 0, 0, 1, 2, 20][rng.below(6)])
+  "{zeros}{number}{in_any_case(unit, edit rng)}"
+}
+
+fn in_any_case(letters: Str, edit rng: random.Rng) -> Text {
+  var mixed = ""
+  for letter in letters.chars {
+    mixed.push_char(if rng.below(2) == 0 { letter } else { letter.lower_ascii() })
+  }
+
+  mixed
+}
+
+// Reads a code, but only if it's in the normal form that README.md describes.
+pub fn read_normal_form(text: Str) -> Code? {
+  var terms = text.split('_').list()
+  no_show = try read_fee(try (try terms.pop()).strip_prefix("NS"))
+
+  var fees = Map<Day, Fee>(), last_day = furthest_deadline + 1, last_fee = Fee.percent(0)
+  for term in terms {
+    (digits, rest) = term.cut('D')
+    day = try Day.of(try read_number(digits))
+    fee = try read_fee(try rest)
+    if day >= last_day or fee == last_fee { return none }
+    fees[day] = fee
+    last_day = day
+    last_fee = fee
+  }
+
+  Code { fees, no_show }
+}
+
+fn read_fee(text: Str) -> Fee? {
+  if text == "0N" { return none }
+  if text.strip_suffix("N") is some(digits) {
+    return :nights(try NightCount.of(try read_number(digits)))
+  }
+
+  :percent(try Percentage.of(try read_number(try text.strip_suffix("P"))))
+}
+
+fn read_number(digits: Str) -> Int? {
+  number = try digits.to_int()
+  if "{number}" == digits { number } else { none }
+}
+
+fn deadlines(codes: [Code]) -> List<Day> {
+  Set.of(codes.flat_map(code => code.fees.keys())).keys().sorted().reversed()
+}
+
+// A no-show, and a day in each period between the codes' deadlines.
+pub fn events(codes: [Code]) -> List<Event> {
+  deadlines(codes).flat_map(day => [Event.cancel(day + 1), :cancel(day)]) + [:no_show]
 }
 
 // Why the program should print nothing but this message.
@@ -75,7 +148,7 @@ pub fn report(arrival: Arrival, codes: [Code], total: Int, describe: fn(Event) -
   }
 
   var opening = "At any time", changes = ""
-  for day in reverse Set.of(codes.flat_map(code => code.fees.keys())).keys().sorted() {
+  for day in deadlines(codes) {
     if describe(:cancel(day)) == describe(:cancel(day + 1)) { continue }
     date = arrival.shown(day)
       else fail Refusal { message: "the deadline {day}D is before the year 0" }
