@@ -58,6 +58,12 @@ pub fn parse(text: Str, offset: time.Offset) -> Arrival? {
   Arrival { local, offset }
 }
 
+// The moment at which the hotel's clock shows `local`.
+pub spec fn Arrival.moment_of(self, local: LocalTime) -> Moment { moment_of(local, @offset * 1m) }
+
+// How long before the arrival `now` is.
+pub spec fn Arrival.notice(self, now: Moment) -> Duration { @moment_of(@local) - now }
+
 // Returns none if the deadline would be before the year 0.
 pub fn Arrival.deadline(self, days: Days) -> LocalTime? {
   claim (result is none) == (time.DayNumber.of(@local.date.day_number() - days) is none)
@@ -65,8 +71,7 @@ pub fn Arrival.deadline(self, days: Days) -> LocalTime? {
   // A term begins at the very moment when the hotel's clock shows its deadline.
   claim if result is some(deadline) {
     every now: Moment {
-      is_reached(days, moment_of(@local, @offset * 1m) - now)
-        == (now >= moment_of(deadline, @offset * 1m))
+      is_reached(days, @notice(now)) == (now >= @moment_of(deadline))
     }
   }
 

@@ -6,6 +6,7 @@ import ./arrival { Arrival }
 import ./code
 import ./comparison
 import ./money
+import ./periods
 import ./policy { Policy }
 import ./sentences
 import ./stay { Stay }
@@ -98,7 +99,7 @@ fn main() -> u8 {
   lines = run(command) catch e {
     message = match e {
       BadInput(input) => input.message
-      sentences.OffCalendar(deadline) => "the deadline {deadline.days}D is before the year 0"
+      periods.OffCalendar(deadline) => "the deadline {deadline.days}D is before the year 0"
     }
 
     return io.report(2, "cancellation: {system.unquoted_line(message)}")

@@ -122,3 +122,27 @@ proof fn every_value_is_used<T: Equal + Plain>(values: Schedule<T>) {
     }
   }
 }
+
+// A step's value lasts until the next step is reached.
+pub proof fn lasts_until_next_step<T: Equal + Plain>(values: Schedule<T>, notice: Duration) {
+  spec steps = values.steps
+  claim if steps.is_empty() or not is_reached(steps[0].days, notice) {
+    values.at(notice) == values.initial
+  }
+
+  claim every i, step in steps {
+    if is_reached(step.days, notice)
+        and (i + 1 == steps.size or not is_reached(steps[i + 1].days, notice)) {
+      values.at(notice) == step.value
+    }
+  }
+
+  prove every n in 0..=steps.size {
+    every i in 0..n {
+      if is_reached(steps[i].days, notice)
+          and (i + 1 == n or not is_reached(steps[i + 1].days, notice)) {
+        value_at(values.initial, steps[..n], notice) == steps[i].value
+      }
+    }
+  }
+}

@@ -3,16 +3,13 @@ import zone { LocalTime }
 import ./arrival { Arrival }
 import ./comparison { Comparison, Verdict }
 import ./money { Amount }
-import ./schedule { Days, Schedule }
+import ./periods { Period }
 import ./timeline { Timeline }
-
-// This deadline is too long before the arrival to have a date.
-pub data OffCalendar { days: Days }
 
 pub fn explain(arrival: Arrival, charges: Timeline) -> List<Text> {
   var lines = introduction(arrival, charges.price)
-  for (period, charge) in periods(arrival, charges.cancellation) {
-    lines.push("{period}, cancelling {cost(charge, charges.price)}.")
+  for (period, charge) in periods.of(arrival, charges.cancellation) {
+    lines.push("{when(period)}, cancelling {cost(charge, charges.price)}.")
   }
 
   lines.push("Not showing up {cost(charges.no_show, charges.price)}.")
@@ -26,8 +23,8 @@ fn cost(charge: Amount, price: Amount) -> Text {
 
 pub fn compare(arrival: Arrival, compared: Comparison) -> List<Text> {
   var lines = introduction(arrival, compared.price)
-  for (period, charges) in periods(arrival, compared.cancellation) {
-    lines.push("{period}, cancelling {both_costs(charges)}.")
+  for (period, charges) in periods.of(arrival, compared.cancellation) {
+    lines.push("{when(period)}, cancelling {both_costs(charges)}.")
   }
 
   lines.push("Not showing up {both_costs(compared.no_show)}.")
@@ -63,15 +60,12 @@ fn introduction(arrival: Arrival, price: Amount) -> List<Text> {
   ]
 }
 
-// Pairs each of a schedule's values with the words for when it begins to apply.
-fn periods<T: Equal + Plain>(arrival: Arrival, values: Schedule<T>) -> List<(Text, T)> {
-  first = values.steps.first() else return [("At any time", values.initial)]
-  [("Before {deadline(arrival, first.days)}", values.initial)]
-    + values.steps.map(step => ("From {deadline(arrival, step.days)}", step.value))
-}
-
-fn deadline(arrival: Arrival, days: Days) -> Text {
-  date_and_time(arrival.deadline(days) else fail OffCalendar { days })
+fn when(period: Period) -> Text {
+  match period {
+    :always => "At any time"
+    :before(end) => "Before {date_and_time(end)}"
+    :from(start) => "From {date_and_time(start)}"
+  }
 }
 
 fn date_and_time(local: LocalTime) -> Text {
