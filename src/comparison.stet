@@ -40,6 +40,7 @@ pub fn compare(first: Policy, second: Policy, stay: Stay) -> Comparison {
   }
 
   claim result.no_show == (stay.charge(first.no_show), stay.charge(second.no_show))
+  claim result.price == stay.price
 
   under_first = Room { policy: first, stay }.timeline()
   under_second = Room { policy: second, stay }.timeline()

@@ -7,6 +7,27 @@ import ./periods { Period }
 import ./timeline { Timeline }
 
 pub fn explain(arrival: Arrival, charges: Timeline) -> List<Text> {
+  claim fails == (periods.of(arrival, charges.cancellation) fails)
+
+  // After the introduction, each period has one sentence, which gives what it costs to cancel at
+  // any moment in that period. Then comes the no-show, and nothing else.
+  claim if succeeds and periods.of(arrival, charges.cancellation) returns dated {
+    result.size == 3 + dated.size + 1
+      and result[..3] == introduction(arrival, charges.price)
+      and result[3 + dated.size] == "Not showing up {cost(charges.cost(:no_show), charges.price)}."
+  }
+
+  claim if succeeds and periods.of(arrival, charges.cancellation) returns dated {
+    every now: Moment {
+      every index in 0..dated.size {
+        if periods.applies(dated, index, arrival, now) {
+          charge = charges.cost(:cancellation(arrival.notice(now)))
+          result[3 + index] == "{when(dated[index].0)}, cancelling {cost(charge, charges.price)}."
+        }
+      }
+    }
+  }
+
   var lines = introduction(arrival, charges.price)
   for (period, charge) in periods.of(arrival, charges.cancellation) {
     lines.push("{when(period)}, cancelling {cost(charge, charges.price)}.")
@@ -17,11 +38,36 @@ pub fn explain(arrival: Arrival, charges: Timeline) -> List<Text> {
 }
 
 fn cost(charge: Amount, price: Amount) -> Text {
+  // Nobody is told that it's free when it isn't.
+  claim (result == "is free") == (charge == 0)
+
   if charge == 0 { return "is free" }
   if charge == price { "costs {charge}, the full price" } else { "costs {charge}" }
 }
 
 pub fn compare(arrival: Arrival, compared: Comparison) -> List<Text> {
+  claim fails == (periods.of(arrival, compared.cancellation) fails)
+
+  // The sentences are laid out as in `explain`, and are followed by the verdict.
+  claim if succeeds and periods.of(arrival, compared.cancellation) returns dated {
+    result.size == 3 + dated.size + 3
+      and result[..3] == introduction(arrival, compared.price)
+      and result[3 + dated.size] == "Not showing up {both_costs(compared.no_show)}."
+      and result[4 + dated.size] == ""
+      and result[5 + dated.size] == conclusion(compared.verdict)
+  }
+
+  claim if succeeds and periods.of(arrival, compared.cancellation) returns dated {
+    every now: Moment {
+      every index in 0..dated.size {
+        if periods.applies(dated, index, arrival, now) {
+          charges = compared.cancellation.at(arrival.notice(now))
+          result[3 + index] == "{when(dated[index].0)}, cancelling {both_costs(charges)}."
+        }
+      }
+    }
+  }
+
   var lines = introduction(arrival, compared.price)
   for (period, charges) in periods.of(arrival, compared.cancellation) {
     lines.push("{when(period)}, cancelling {both_costs(charges)}.")
@@ -34,6 +80,8 @@ pub fn compare(arrival: Arrival, compared: Comparison) -> List<Text> {
 }
 
 fn both_costs(charges: (Amount, Amount)) -> Text {
+  claim (result == "is free under both") == (charges.0 == 0 and charges.1 == 0)
+
   (first, second) = charges
   if first != second {
     return "costs {first} under the first and {second} under the second"
