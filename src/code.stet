@@ -1,4 +1,5 @@
 // Reads and writes codes such as 14D1N_3D50P_NS100P.
+import ./grammar
 import ./policy { Penalty, Policy, Term }
 import ./schedule { Days }
 
@@ -20,8 +21,32 @@ pub fn Problem.message(self) -> Text {
 }
 
 pub fn parse(code: Str) -> Policy {
+  claim succeeds == grammar.is_valid(code)
+  claim if succeeds {
+    every notice: Duration {
+      policy.follows(result.cancellation, grammar.terms(code), notice)
+    }
+  }
+
+  claim if succeeds {
+    result.no_show == (grammar.no_shows(code).first() else result.cancellation.at(0s))
+  }
+
   var terms = List<Term>(), no_show: Penalty? = none
-  for text in code.split('_') {
+  for at, text in code.split('_') {
+    invariant at <= code.parts('_').size and _rest.remaining() == code.parts('_')[at..]
+
+    spec done = grammar.parts(code)[..at]
+
+    invariant every part in done {
+      grammar.term(part) is not none or grammar.no_show(part) is not none
+    }
+
+    invariant terms == done.filter_map(part => grammar.term(part))
+    invariant no_show == done.filter_map(part => grammar.no_show(part)).first()
+    invariant every earlier in done.filter_map(part => grammar.no_show(part)) { no_show == earlier }
+
+    prove text.upper_ascii() == grammar.parts(code)[at]
     match parse_part(text.upper_ascii()) catch e { fail Problem.bad_term(text, e) } {
       :cancellation(term) => terms.push(term)
       :no_show(penalty) => {
@@ -37,6 +62,14 @@ pub fn parse(code: Str) -> Policy {
 type Part = cancellation(Term) | no_show(Penalty)
 
 fn parse_part(text: Str) -> Part {
+  claim if fails { grammar.term(text) is none and grammar.no_show(text) is none }
+  claim if succeeds {
+    match result {
+      :cancellation(term) => grammar.term(text) == term and grammar.no_show(text) is none
+      :no_show(penalty) => grammar.no_show(text) == penalty and grammar.term(text) is none
+    }
+  }
+
   if text.strip_prefix("NS") is some(rest) { return :no_show(parse_penalty(rest)) }
 
   (digits, some(rest)) = text.cut('D') else fail TermProblem.malformed
@@ -45,6 +78,8 @@ fn parse_part(text: Str) -> Part {
 }
 
 fn parse_penalty(text: Str) -> Penalty {
+  claim if succeeds { grammar.penalty(text) == result } else { grammar.penalty(text) is none }
+
   if text.strip_suffix("N") is some(digits) {
     nights = parse_count(digits, Int.max_value(), :too_many_nights)
     return if nights == 0 { :free } else { :nights(nights) }
@@ -56,6 +91,9 @@ fn parse_penalty(text: Str) -> Penalty {
 }
 
 fn parse_count(digits: Str, limit: Int, if_above: TermProblem) -> Int {
+  claim succeeds == (digits.parse_digits(10) is some(count) and count <= limit)
+  claim if succeeds { digits.parse_digits(10) == result }
+
   if digits.is_empty() or not digits.bytes.all(byte => byte.is_digit()) {
     fail TermProblem.malformed
   }

@@ -30,7 +30,7 @@ spec fn is_in_force(term: Term, terms: [Term], notice: Duration) -> Bool {
   }
 }
 
-spec fn follows(penalties: Schedule<Penalty>, terms: [Term], notice: Duration) -> Bool {
+pub spec fn follows(penalties: Schedule<Penalty>, terms: [Term], notice: Duration) -> Bool {
   (penalties.at(notice) == :free or any term in terms { is_reached(term.days, notice) })
     and every term in terms {
       if is_in_force(term, terms, notice) { penalties.at(notice) == term.value }
