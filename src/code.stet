@@ -1,6 +1,8 @@
 // Reads and writes codes such as 14D1N_3D50P_NS100P.
+part proofs/code
+
 import ./grammar
-import ./policy { Penalty, Policy, Term }
+import ./policy { Occasion, Penalty, Policy, Term }
 import ./schedule { Days }
 
 pub table TermProblem | message: Str {
@@ -103,15 +105,55 @@ fn parse_count(digits: Str, limit: Int, if_above: TermProblem) -> Int {
 
 // The normal form has the deadlines from the earliest to the latest, and always ends with NS.
 pub fn write(rules: Policy) -> Text {
+  claim grammar.is_valid(result)
+  claim grammar.terms(result) == rules.cancellation.steps
+  claim grammar.no_shows(result) == [rules.no_show]
+
   var code = ""
-  for term in rules.cancellation.steps { code.add("{term.days}D{write_penalty(term.value)}_") }
+  for at, term in rules.cancellation.steps {
+    invariant is_written(code, rules.cancellation.steps[..at])
+
+    proof term_is_added(code, rules.cancellation.steps[..at], term, write_penalty(term.value))
+    code.add("{term.days}D{write_penalty(term.value)}_")
+  }
+
+  proof no_show_is_added(
+    code,
+    rules.cancellation.steps,
+    rules.no_show,
+    write_penalty(rules.no_show),
+  )
   code + "NS{write_penalty(rules.no_show)}"
 }
 
 fn write_penalty(penalty: Penalty) -> Text {
+  claim is_plain(result) and grammar.penalty(result) == penalty
+
   match penalty {
     :free => "0P"
     :nights(nights) => "{nights}N"
     :percent(percent) => "{percent}P"
+  }
+}
+
+// The normal form is always accepted, and has the typed code's penalty on every occasion.
+pub proof fn normalizing_changes_no_penalty(code: Str) {
+  claim if parse(code) returns typed and write(typed) returns normalized {
+    every occasion: Occasion {
+      parse(normalized).penalty(occasion) == typed.penalty(occasion)
+    }
+  }
+
+  if parse(code) returns typed
+      and write(typed) returns normalized
+      and parse(normalized) returns again {
+    spec before_every_deadline = 24h * (schedule.max_days + 1)
+    schedule.lasts_until_next_step(typed.cancellation, before_every_deadline)
+    prove typed.cancellation.at(before_every_deadline) == :free
+    prove every notice: Duration {
+      again.cancellation.at(notice) == typed.cancellation.at(notice)
+    } by {
+      steps_decide_the_penalty(typed.cancellation, again.cancellation, notice)
+    }
   }
 }
