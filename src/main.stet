@@ -1,4 +1,6 @@
 // The command line. Each command works out all of its output before any of it is printed.
+must not panic
+
 import cli
 import io
 import system

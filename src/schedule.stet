@@ -38,6 +38,8 @@ pub fn constant<T: Equal + Plain>(value: T) -> Schedule<T> {
 }
 
 fn Schedule.value_after(self, step_count: Size) -> T {
+  require step_count <= @steps.size
+
   if step_count == 0 { @initial } else { @steps[step_count - 1].value }
 }
 
@@ -55,7 +57,8 @@ pub fn Schedule.set_from(edit self, days: Days, value: T) {
   if value != @final_value() { @steps.push(Step { days, value }) }
 }
 
-pub fn Schedule.map<T: Equal + Plain, U: Equal + Plain>(
+// This is inline, so that `convert` only has to be safe for the values that the caller has.
+pub inline fn Schedule.map<T: Equal + Plain, U: Equal + Plain>(
   self,
   convert: pure fn(T) -> U,
 ) -> Schedule<U> {
@@ -111,7 +114,7 @@ pub fn Schedule.is_ever(self, passes: pure fn(T) -> Bool) -> Bool {
   passes(@initial) or @steps.any(step => passes(step.value))
 }
 
-proof fn every_value_is_used<T: Equal + Plain>(values: Schedule<T>) {
+pub proof fn every_value_is_used<T: Equal + Plain>(values: Schedule<T>) {
   claim values.at(24h * (max_days + 1)) == values.initial
   claim every step in values.steps { values.at(24h * step.days) == step.value }
 

@@ -62,10 +62,18 @@ fn Timeline.plus(self, other: Timeline) -> Timeline? {
 
   // No charge is above its price, so if the prices can be added then so can the charges.
   price = try @price.checked_add(other.price)
+  prove @cost(:no_show) + other.cost(:no_show) <= price
+  prove every notice: Duration {
+    @cost(:cancellation(notice)) + other.cost(:cancellation(notice)) <= price
+  }
+
+  pairs = @cancellation.zip(other.cancellation)
+  proof schedule.every_value_is_used(pairs)
+  prove pairs.initial.0 + pairs.initial.1 <= price
+  prove every step in pairs.steps { step.value.0 + step.value.1 <= price }
   Timeline {
     price,
-    cancellation: @cancellation.zip(other.cancellation)
-      .map(((ours, theirs)) => Amount(ours + theirs)),
+    cancellation: pairs.map(((ours, theirs)) => Amount(ours + theirs)),
     no_show: @no_show + other.no_show,
   }
 }
