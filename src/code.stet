@@ -111,6 +111,7 @@ pub fn write(rules: Policy) -> Text {
 
   var code = ""
   for at, term in rules.cancellation.steps {
+    // What's written so far reads back as the terms so far.
     invariant is_written(code, rules.cancellation.steps[..at])
 
     proof term_is_added(code, rules.cancellation.steps[..at], term, write_penalty(term.value))
@@ -149,7 +150,6 @@ pub proof fn normalizing_changes_no_penalty(code: Str) {
       and parse(normalized) returns again {
     spec before_every_deadline = 24h * (schedule.max_days + 1)
     schedule.lasts_until_next_step(typed.cancellation, before_every_deadline)
-    prove typed.cancellation.at(before_every_deadline) == :free
     prove every notice: Duration {
       again.cancellation.at(notice) == typed.cancellation.at(notice)
     } by {

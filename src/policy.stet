@@ -69,11 +69,6 @@ fn schedule_of(terms: [Term]) -> Schedule<Penalty> {
   var penalties = schedule.constant(Penalty.free)
   for at, term in terms {
     invariant every step in penalties.steps { at > 0 and step.days >= terms[at - 1].days }
-    invariant every i in 0..at {
-      every j in 0..at {
-        if terms[i].days == terms[j].days { terms[i].value == terms[j].value }
-      }
-    }
 
     // The schedule means what the terms so far do, even though some of them were left out.
     invariant every notice: Duration { follows(penalties, terms[..at], notice) }

@@ -22,17 +22,12 @@ spec fn only_terms(code: [u8], terms: [Term]) -> Bool {
 proof fn plain_is_one_part(text: [u8]) {
   require is_plain(text)
   claim grammar.parts(text) == [text]
-
-  parts_one(text, '_')
-  prove grammar.capitals(text) == text
 }
 
 proof fn parts_are_joined(a: [u8], b: [u8]) {
   claim grammar.parts(a + "_" + b) == grammar.parts(a) + grammar.parts(b)
   claim grammar.terms(a + "_" + b) == grammar.terms(a) + grammar.terms(b)
   claim grammar.no_shows(a + "_" + b) == grammar.no_shows(a) + grammar.no_shows(b)
-
-  parts_join(a, '_', b)
 }
 
 proof fn term_reads_back(term: Term, penalty: [u8]) {
@@ -42,9 +37,6 @@ proof fn term_reads_back(term: Term, penalty: [u8]) {
   spec text = decimal(term.days) + "D" + penalty
   number_reads_back(term.days, 0)
   prove text.find('D') == decimal(term.days).size
-  prove text[..decimal(term.days).size] == decimal(term.days)
-  prove text[decimal(term.days).size + 1..] == penalty
-  prove grammar.term(text) == term and grammar.no_show(text) is none
   plain_is_one_part(text)
 }
 
@@ -54,13 +46,7 @@ proof fn term_is_added(code: [u8], terms: [Term], term: Term, penalty: [u8]) {
 
   spec text = decimal(term.days) + "D" + penalty
   term_reads_back(term, penalty)
-  if code.size > 0 {
-    parts_are_joined(code[..code.size - 1], text)
-    prove code + text == code[..code.size - 1] + "_" + text
-  }
-
-  prove only_terms(code + text, terms + [term])
-  prove (code + text + "_")[..code.size + text.size] == code + text
+  if code.size > 0 { parts_are_joined(code[..code.size - 1], text) }
 }
 
 proof fn no_show_is_added(code: [u8], terms: [Term], no_show: Penalty, penalty: [u8]) {
@@ -73,15 +59,12 @@ proof fn no_show_is_added(code: [u8], terms: [Term], no_show: Penalty, penalty: 
   }
 
   spec text = "NS".bytes + penalty
-  prove text[2..] == penalty
   prove grammar.no_show(text) == no_show and grammar.term(text) is none
   plain_is_one_part(text)
   prove grammar.terms(text).size == 0 and grammar.no_shows(text) == [no_show]
   if code.size > 0 {
     parts_are_joined(code[..code.size - 1], text)
     prove whole == code[..code.size - 1] + "_" + text
-  } else {
-    prove whole == text
   }
 }
 
@@ -95,7 +78,4 @@ proof fn steps_decide_the_penalty(
   claim again.at(notice) == original.at(notice)
 
   schedule.lasts_until_next_step(original, notice)
-  if original.steps.find_last_where(step => schedule.is_reached(step.days, notice)) is some(last) {
-    prove again.at(notice) == original.steps[last].value
-  }
 }
