@@ -60,16 +60,32 @@ The normal form is in capitals, has its deadlines from the earliest to the lates
 On bad input, each command prints only a message on standard error, and exits with 2.
 
 ## What's proved
-These hold for the answers that are worked out once the input has been read.
-- At every moment, the penalty is that of the latest deadline that has been reached, or nothing before the first. Sorting the terms and dropping the needless ones, as normalizing does, doesn't change that.
+**Codes**
+- A code is accepted exactly when every term is well formed and within its limits, and no two contradict each other. Order, case, repeats and leading zeros make no difference. [src/grammar.stet](src/grammar.stet) says what a code's text means.
+- At every moment, the penalty is that of the latest deadline that was typed and has been reached, or nothing before the first. A no-show's is the `NS` term's, or else the last one.
+- Normalizing never changes what you'd pay. The normal form of any accepted code is accepted too, and has the same penalty at every moment and for a no-show.
+
+**Charges**
+- Each price is read to the exact cent.
 - A room's charge is exactly the price of its first nights, or its percentage to the nearest cent.
 - No charge is negative or above the price of the stay, for one room or several.
-- A term begins at the very moment when the hotel's clock shows its deadline.
 - At every moment, and for a no-show, the merged charge is the sum of the rooms' own charges.
-- A policy is called more generous exactly when it never costs more and sometimes costs less, counting a no-show. Two are called the same exactly when they always cost the same.
+- A policy is judged more generous exactly when it never costs more and sometimes costs less, counting a no-show. Two are judged the same exactly when they always cost the same.
+
+**Deadlines**
+- The arrival is what the hotel's clock shows at the moment that you gave, even if you gave it with another offset. Deadlines are counted from that moment, and a term begins just when the hotel's clock shows its deadline. This starts from the date, time and offsets as the `zone` library has read them.
+
+**Sentences**
+- Each date goes with the charge that begins then. Whenever you cancel, the dates lead you to a sentence, and it has the charge for that moment. The dates are in order, and the charge changes at each one. This stops at which date and charge go into each sentence, and doesn't cover their wording.
+- The no-show's sentence has the no-show's charge, and nothing is called free unless it is.
+
+**Crashes**
+- No input makes the program panic, by overflow or in any other way. That leaves out running out of memory, and output that can't be written.
 
 ## What's only tested
-- Reading codes, prices, offsets and arrivals, and moving an arrival from another offset to the hotel's.
-- Writing a normalized code as text that reads back as the same policy.
-- Putting the answers into sentences. The whole output of `explain` and `compare` is checked against a separate day-by-day model, on generated inputs.
-- That the program doesn't crash. Any arithmetic that isn't proved to fit is checked at run time.
+- Reading the text of an arrival or an offset.
+- The wording: how dates, offsets and amounts are spelled, "Before" and "From", "the full price", which of two charges is called the first, the sentence for each verdict, and the messages for bad input.
+- The command line: splitting the prices at `+`, passing each code and its prices to the proved parts, and printing the lines.
+- That a normal form is in capitals, has no leading zeros and ends with `NS`.
+
+Besides examples, the tests run all three commands on generated input, against a model that shares no code with the program and has its own calendar. Codes are typed in any order and case, with repeats and leading zeros. Arrivals are in the years 0 to 9999, with any offset for the arrival and for the hotel, and deadlines are up to 10,000 years out. The model gives the whole output of `explain` and `compare`, and prices what `normalize` prints beside the code that was typed. Its stays have at most four nights, each under 656.00, so larger ones are only tested by examples and by test/large.sh.
