@@ -49,6 +49,14 @@ test "an arrival needs a real date, and a time to the minute" {
   expect parse(text, 0) is none
 }
 
+test "a 60th second isn't taken for the next minute" {
+  expect hotel_time(each("2027-03-10T15:00:60", "2027-03-10T23:59:60"), 540) is none
+}
+
+test "an offset's minutes don't stand in for the arrival's" {
+  expect hotel_time("2027069T15+09:00", 540) is none
+}
+
 test "deadlines cross months, years and leap days" {
   expect deadline("2027-03-10T15:00", 0) == "2027-03-10T15:00:00"
   expect deadline("2027-03-10T15:00", 14) == "2027-02-24T15:00:00"
