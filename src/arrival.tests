@@ -49,6 +49,49 @@ test "an arrival needs a real date, and a time to the minute" {
   expect parse(text, 0) is none
 }
 
+// How an arrival may be typed, whether or not it's a form that's accepted.
+type Hour = Int where 0 <= it <= 25
+type Sixtieth = Int where 0 <= it <= 61
+type Precision = hours | minutes | seconds(Sixtieth) | fraction(Sixtieth, u8)
+
+fn typed_clock(hour: Hour, minute: Sixtieth, precision: Precision, colon: Str) -> Text {
+  to_the_minute = "{hour.zero_pad(2)}{colon}{minute.zero_pad(2)}"
+  match precision {
+    :hours => hour.zero_pad(2)
+    :minutes => to_the_minute
+    :seconds(second) => "{to_the_minute}{colon}{second.zero_pad(2)}"
+    :fraction(second, digits) => "{to_the_minute}{colon}{second.zero_pad(2)}.{digits}"
+  }
+}
+
+test "an arrival is accepted just when it's written to the minute, and has the time that was typed" (
+  hour: Hour,
+  minute: Sixtieth,
+  precision: Precision,
+) {
+  // These are all of ISO 8601's ways to write 10 March 2027, and to say that it's the hotel's time.
+  dates = ["2027-03-10", "2027-W10-3", "2027-069", "20270310", "2027W103", "2027069"]
+  offsets = ["", "+09", "+0900", "+09:00", "+09:00[Asia/Tokyo]"]
+
+  is_on_a_clock = (hour < 24 and minute < 60) or (hour, minute) == (24, 0)
+  is_whole_minute = precision is :minutes | :seconds(0) | :fraction(0, 0)
+  day = if hour == 24 { 11 } else { 10 }
+  typed_time = "2027-03-{day}T{(hour % 24).zero_pad(2)}:{minute.zero_pad(2)}:00"
+  for date in dates {
+    for (separator, colon) in [("T", ":"), ("t", ":"), (" ", ":"), ("T", "")] {
+      is_known_form = date is "2027-03-10" | "2027-W10-3" and colon == ":"
+      for offset in offsets {
+        text = "{date}{separator}{typed_clock(hour, minute, precision, colon)}{offset}"
+        if is_known_form and is_on_a_clock and is_whole_minute {
+          expect hotel_time(text, 540) == typed_time
+        } else {
+          expect hotel_time(text, 540) is none
+        }
+      }
+    }
+  }
+}
+
 test "a 60th second isn't taken for the next minute" {
   expect hotel_time(each("2027-03-10T15:00:60", "2027-03-10T23:59:60"), 540) is none
 }
