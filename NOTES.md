@@ -19,7 +19,7 @@
 ## Other rules
 - Cancelling exactly at a deadline already costs the new charge.
 - The hotel has one fixed offset, so daylight saving isn't applied. If its clocks change between a deadline and the arrival, the deadline keeps the arrival's time of day, and only the given offset is shown.
-- An arrival needs a time of day, to the minute. One with an offset of its own, such as `2027-03-10T06:00Z`, is moved to the hotel's time.
+- An arrival needs a date with dashes and a time of day to the minute, with a colon. Seconds other than `00` are refused. An arrival with an offset of its own, such as `2027-03-10T06:00Z`, is moved to the hotel's time.
 - `24:00` is the midnight at the end of its day. An arrival is refused if the hotel's date for it is outside the years 0 to 9999.
 - A percentage is rounded once for each room, and half a cent goes up.
 - A penalty of more nights than a room has costs that room's whole stay.

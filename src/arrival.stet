@@ -27,6 +27,14 @@ spec fn moment_meant(written: ParsedTime, hotel: time.Offset) -> Moment {
   moment_of(written.local_time(), ahead)
 }
 
+// It's laid out like 2027-03-10T15:00, and doesn't go on to a 60th second.
+spec fn is_in_usual_form(text: [u8]) -> Bool {
+  text.size >= 16
+    and text[10] is 'T' | 't' | ' '
+    and text[13] == ':'
+    and not text[16..].starts_with(":60")
+}
+
 // Reads a date and a time to the minute, such as 2027-03-10T15:00. That's the hotel's time, unless
 // the text has an offset of its own.
 pub fn parse(text: Str, offset: time.Offset) -> Arrival? {
@@ -37,8 +45,8 @@ pub fn parse(text: Str, offset: time.Offset) -> Arrival? {
       and moment_of(arrival.local, offset * 1m) == moment_meant(written, offset)
   }
 
-  // It's accepted whenever that's a whole minute in the years 0 to 9999.
-  claim if text.get("2027-03-10T15".size) == ':' and zone.parse_iso8601(text) is some(written) {
+  // In the usual form, it's accepted whenever that's a whole minute in the years 0 to 9999.
+  claim if is_in_usual_form(text) and zone.parse_iso8601(text) is some(written) {
     every local: LocalTime {
       if moment_of(local, offset * 1m) == moment_meant(written, offset) {
         (result is not none)
@@ -47,8 +55,11 @@ pub fn parse(text: Str, offset: time.Offset) -> Arrival? {
     }
   }
 
-  // The library would read a date alone as midnight, which would be a guess at every deadline.
+  // The library would fill in a missing hour or minute, and carry a 60th second into the next
+  // minute. Either would be a guess at every deadline.
+  if text.get("2027-03-10".size) is not some('T' | 't' | ' ') { return none }
   if text.get("2027-03-10T15".size) != ':' { return none }
+  if text.slice("2027-03-10T15:00".size, "2027-03-10T15:00:60".size) == ":60" { return none }
 
   written = try zone.parse_iso8601(text)
   shift = if written.offset is some(seconds) { offset * 1m - seconds * 1s } else { 0s }
