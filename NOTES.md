@@ -29,4 +29,5 @@
 - A deadline at which the amount doesn't change isn't printed.
 - Prices have no currency and at most two decimal places. A night may be free.
 - A deadline that would be printed before the year 0 is refused, as is any that's further out than 10,000 years, and a total above 92,233,720,368,547,758.07.
+- Only `--room` may be repeated. Any other option is refused if it's given twice.
 - `compare` exits with 0 whatever its verdict is.

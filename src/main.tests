@@ -118,6 +118,20 @@ test "explain needs a room, and a total that fits" with scenarios {
   })
 }
 
+test "a second arrival, offset or list of prices is refused" with scenarios {
+  rooms = "explain {in_tokyo} --room 3D1N 90 --room 3D1N 80"
+  stay = "compare 3D1N 7D1N {in_tokyo} --prices 90"
+  (command, option, value) = each(
+    (rooms, "--arrival", "2027-03-12T15:00"),
+    (rooms, "--offset", "+01:00"),
+    (stay, "--prices", "80"),
+  )
+  with_tool(() => {
+    expect run_command("{command} {option} {value}")
+      == refused("{option} was given twice (see --help)")
+  })
+}
+
 test "compare sets the charges side by side" with scenarios {
   command = "compare 14D1N_3D50P_NS100P 7D100P {in_tokyo} --prices 120+120+130.50"
   with_tool(() => {
