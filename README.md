@@ -16,7 +16,7 @@ A code is a list of terms joined by `_`, in any order and in either case.
 Cancelling is free before the first deadline. [NOTES.md](NOTES.md) has the finer points, and those that are worth confirming with a supplier.
 
 ## Explain
-Give the arrival in the hotel's time, the hotel's offset from UTC, and each room's code and nightly prices. Prices are joined by `+`, so that 1,200 can't be mistaken for two nights.
+Give the arrival in the hotel's time, the hotel's offset from UTC, and each room's code and nightly prices. Prices are joined by `+`, so that 1,200 can't be mistaken for two nights. Give one time of arrival and not a check-in window, since the `-18:00` in `15:00-18:00` would be read as an offset from UTC.
 
     $ out/cancellation explain --arrival 2027-03-10T15:00 --offset +09:00 --room 14D1N_3D50P_NS100P 120+120+130.50
     Arrival is on Wednesday 10 March 2027 at 15:00. All times are the hotel's (UTC+09:00).
