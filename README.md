@@ -73,18 +73,19 @@ On bad input, each command prints only a message on standard error, and exits wi
 - A policy is judged more generous exactly when it never costs more and sometimes costs less, counting a no-show. Two are judged the same exactly when they always cost the same.
 
 **Deadlines**
-- The arrival is what the hotel's clock shows at the moment that you gave, even if you gave it with another offset. Deadlines are counted from that moment, and a term begins just when the hotel's clock shows its deadline. This starts from the date, time and offsets as the `zone` library has read them.
+- The arrival is what the hotel's clock shows at the moment that you gave, even if you gave it with another offset. Deadlines are counted from that moment, and a term begins just when the hotel's clock shows its deadline. This starts from the date, time and offsets as the `zone` library has read them, and takes the hotel's clock to keep the one offset that you gave, with no daylight saving.
 
 **Sentences**
-- Each date goes with the charge that begins then. Whenever you cancel, the dates lead you to a sentence, and it has the charge for that moment. The dates are in order, and the charge changes at each one. This stops at which date and charge go into each sentence, and doesn't cover their wording.
-- The no-show's sentence has the no-show's charge, and nothing is called free unless it is.
+- The right date and charge are chosen for each sentence. Whenever you cancel, the dates lead you to a sentence, which is given the charge for that moment. The dates are in order, and the charge changes at each one.
+- The no-show's sentence is given the no-show's charge, and nothing is called free unless it is.
+- That a sentence then prints the date and the amount that it was given is only tested.
 
 **Crashes**
 - No input makes the program panic, by overflow or in any other way. That leaves out running out of memory, and output that can't be written.
 
 ## What's only tested
-- Reading the text of an arrival or an offset.
-- The wording: how dates, offsets and amounts are spelled, "Before" and "From", "the full price", which of two charges is called the first, the sentence for each verdict, and the messages for bad input.
+- Reading the text of an arrival or an offset, and refusing an arrival that isn't written to the minute.
+- The wording: the dates, offsets and amounts as they're printed, "Before" and "From", "the full price", which of two charges is called the first, the sentence for each verdict, and the messages for bad input.
 - The command line: splitting the prices at `+`, passing each code and its prices to the proved parts, and printing the lines.
 - That a normal form is in capitals, has no leading zeros and ends with `NS`.
 
