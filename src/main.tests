@@ -85,6 +85,22 @@ test "explain says which input it can't use" with scenarios {
   })
 }
 
+fn not_one_time(arrival: Str) -> CommandResult {
+  advice = "give a single time in the hotel's own time, with no offset or zone"
+  refused("can't use the arrival \"{arrival}\": {advice}, as in 2027-03-10T15:00")
+}
+
+test "a check-in window isn't taken for an offset" with scenarios {
+  with_tool(() => {
+    expect run_command(
+      "explain --arrival '2027-03-10 15:00-18:00' --offset +09:00 --room 3D50P 100+100"
+    ) == not_one_time("2027-03-10 15:00-18:00")
+    expect run_command(
+      "compare 3D1N 7D50P --arrival '2027-03-10 14:00-02:00' --offset +09:00 --prices 90+90"
+    ) == not_one_time("2027-03-10 14:00-02:00")
+  })
+}
+
 test "several rooms share one timeline" with scenarios {
   rooms = "--room 14D1N_3D50P_NS100P 120+120+130.50 --room 7D25P_3D100P 90+90"
   with_tool(() => {
