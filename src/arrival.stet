@@ -38,6 +38,13 @@ spec fn is_in_usual_form(text: [u8]) -> Bool {
 // Reads a date and a time to the minute, such as 2027-03-10T15:00. That's the hotel's time, unless
 // the text has an offset of its own.
 pub fn parse(text: Str, offset: time.Offset) -> Arrival? {
+  // The arrival is the date and time that were typed, and no offset was typed with them.
+  claim if result is some(arrival) {
+    zone.parse_iso8601(text) is some(written)
+      and arrival.local == written.local_time()
+      and written.offset is none
+  }
+
   // The arrival is what the hotel's clock shows at the moment that was meant.
   claim if result is some(arrival) {
     arrival.offset == offset

@@ -92,6 +92,26 @@ test "an arrival is accepted just when it's written to the minute, and has the t
   }
 }
 
+test "a time that's followed by a second time, an offset or a zone is refused" (
+  start: (time.Hour, time.MinuteOrSecond),
+  end: (time.Hour, time.MinuteOrSecond),
+  hotel: time.Offset,
+) {
+  typed = "2027-03-10 {typed_clock(start.0, start.1, :minutes, ":")}"
+  expect hotel_time(typed, hotel) == "{typed.replace(" ", "T")}:00"
+
+  var endings: List<Text> = ["Z", "z", " Z", " UTC", " JST", " Asia/Tokyo", "[Asia/Tokyo]"]
+  for joint in ["-", "+", " -", " +", " - ", "–", "/", " to ", " "] {
+    for (precision, colon) in [(Precision.hours, ""), (:minutes, ""), (:minutes, ":")] {
+      endings.push("{joint}{typed_clock(end.0, end.1, precision, colon)}")
+    }
+  }
+
+  for seconds in ["", ":00", ":00.0"] {
+    for ending in endings { expect hotel_time("{typed}{seconds}{ending}", hotel) is none }
+  }
+}
+
 test "a 60th second isn't taken for the next minute" {
   expect hotel_time(each("2027-03-10T15:00:60", "2027-03-10T23:59:60"), 540) is none
 }
