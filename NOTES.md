@@ -1,7 +1,6 @@
 # Notes
 
 ## Open questions
-- **Should an arrival be allowed an offset of its own?** It is, so a check-in window such as `2027-03-10 15:00-18:00` is read as 15:00 at UTC-18:00. For a hotel at +09:00, every deadline is then 27 hours late, and only the first line's arrival shows it. Refusing offsets that no place has (outside -12:00 to +14:00) would catch that window, but not `14:00-02:00`. Taking arrivals only in the hotel's time would catch both.
 - **Should the hotel's daylight saving count?** It doesn't, since only an offset is given. For Paris on 2 November 2027 at +01:00, `7D` is shown as 26 October at 15:00, which is right on the hotel's clock. But that clock is then at +02:00, so a traveler who converts by the printed offset cancels an hour late. Taking a zone's name would mend that.
 - **May a charge fall as the arrival gets closer?** On a one-night stay, `14D1N_3D50P` asks for the whole price from 14 days out, and for half from 3 days. The code is taken at its word: each term replaces the one before it. So `compare` calls it more generous than `14D1N`. A supplier might mean the highest charge so far.
 - **At what time of day is a deadline?** At the arrival's time of day, so `3D` before 10 March at 15:00 is 7 March at 15:00. A supplier might count from midnight.
@@ -17,11 +16,12 @@
 4. The timeline for several rooms is, at every moment, the sum of what each room would cost me.
 5. Normalizing a code never changes what I'd pay.
 6. A policy is called more generous only if it never costs me more, even for a no-show, and sometimes costs me less.
+7. The arrival that I'm shown is the time that I typed, or I'm refused.
 
 ## Other rules
 - Cancelling exactly at a deadline already costs the new charge.
 - The hotel has one fixed offset, so daylight saving isn't applied. If its clocks change between a deadline and the arrival, the deadline keeps the arrival's time of day, and only the given offset is shown.
-- An arrival needs a date with dashes and a time of day to the minute, with a colon. Seconds other than `00` are refused. An arrival with an offset of its own, such as `2027-03-10T06:00Z`, is moved to the hotel's time. A zone's name after that offset, such as `[Europe/Paris]`, is ignored, even if the two disagree.
+- An arrival needs a date with dashes and a time of day to the minute, with a colon. Seconds other than `00` are refused. So is any offset or zone of its own, even `Z` or the hotel's.
 - `24:00` is the midnight at the end of its day. An arrival is refused if the hotel's date for it is outside the years 0 to 9999.
 - A percentage is rounded once for each room, and half a cent goes up.
 - A penalty of more nights than a room has costs that room's whole stay.

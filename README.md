@@ -16,7 +16,7 @@ A code is a list of terms joined by `_`, in any order and in either case.
 Cancelling is free before the first deadline. [NOTES.md](NOTES.md) has the finer points, and those that are worth confirming with a supplier.
 
 ## Explain
-Give the arrival in the hotel's time, the hotel's offset from UTC, and each room's code and nightly prices. Prices are joined by `+`, so that 1,200 can't be mistaken for two nights. Give one time of arrival and not a check-in window, since the `-18:00` in `15:00-18:00` would be read as an offset from UTC.
+Give the arrival in the hotel's time, the hotel's offset from UTC, and each room's code and nightly prices. Prices are joined by `+`, so that 1,200 can't be mistaken for two nights. The arrival is one time on the hotel's clock, so a check-in window such as `15:00-18:00` is refused, as is an arrival with an offset or a zone of its own.
 
     $ out/cancellation explain --arrival 2027-03-10T15:00 --offset +09:00 --room 14D1N_3D50P_NS100P 120+120+130.50
     Arrival is on Wednesday 10 March 2027 at 15:00. All times are the hotel's (UTC+09:00).
@@ -73,7 +73,7 @@ On bad input, each command prints only a message on standard error, and exits wi
 - A policy is judged more generous exactly when it never costs more and sometimes costs less, counting a no-show. Two are judged the same exactly when they always cost the same.
 
 **Deadlines**
-- The arrival is what the hotel's clock shows at the moment that you gave, even if you gave it with another offset. Deadlines are counted from that moment, and a term begins just when the hotel's clock shows its deadline. This starts from the date, time and offsets as the `zone` library has read them, and takes the hotel's clock to keep the one offset that you gave, with no daylight saving.
+- The arrival is the date and time that you typed, and one with an offset of its own is refused. Deadlines are counted from that moment, and a term begins just when the hotel's clock shows its deadline. This starts from the date, time and offsets as the `zone` library has read them, and takes the hotel's clock to keep the one offset that you gave, with no daylight saving.
 
 **Sentences**
 - The right date and charge are chosen for each sentence. Whenever you cancel, the dates lead you to a sentence, which is given the charge for that moment. The dates are in order, and the charge changes at each one.
@@ -89,4 +89,4 @@ On bad input, each command prints only a message on standard error, and exits wi
 - The command line: splitting the prices at `+`, passing each code and its prices to the proved parts, and printing the lines.
 - That a normal form is in capitals, has no leading zeros and ends with `NS`.
 
-Besides examples, the tests run all three commands on generated input, against a model that shares no code with the program and has its own calendar. Codes are typed in any order and case, with repeats and leading zeros. Arrivals are in the years 0 to 9999, with any offset for the arrival and for the hotel, and deadlines are up to 10,000 years out. The model gives the whole output of `explain` and `compare`, and prices what `normalize` prints beside the code that was typed. Its stays have at most four nights, each under 656.00, so larger ones are only tested by examples and by test/large.sh.
+Besides examples, the tests run all three commands on generated input, against a model that shares no code with the program and has its own calendar. Codes are typed in any order and case, with repeats and leading zeros. Arrivals are in the years 0 to 9999, with any offset for the hotel, and deadlines are up to 10,000 years out. The model gives the whole output of `explain` and `compare`, and prices what `normalize` prints beside the code that was typed. Its stays have at most four nights, each under 656.00, so larger ones are only tested by examples and by test/large.sh.

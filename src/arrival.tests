@@ -1,6 +1,9 @@
-fn hotel_time(text: Str, offset: time.Offset) -> Text? { "{(try parse(text, offset)).local}" }
+fn hotel_time(text: Str, offset: time.Offset) -> Text? {
+  arrival = parse(text, offset) catch _ { return none }
+  "{arrival.local}"
+}
 
-fn deadline(text: Str, days: Days) -> Text? { "{try (try parse(text, 540)).deadline(days)}" }
+fn deadline(text: Str, days: Days) -> Text? { "{try parse(text, 540).deadline(days)}" }
 
 test "offsets" {
   expect parse_offset(each("+09:00", "+0900", "+09")) == 540
@@ -11,22 +14,14 @@ test "offsets" {
     is none
 }
 
-test "an arrival without an offset is in the hotel's time already" {
+test "an arrival is in the hotel's time" {
   text = each("2027-03-10T15:00", "2027-03-10 15:00", "2027-03-10T15:00:00")
   expect hotel_time(text, each(-600, 0, 540)) == "2027-03-10T15:00:00"
 }
 
-test "an arrival with an offset is moved to the hotel's time" {
-  expect hotel_time("2027-03-10T18:00Z", 540) == "2027-03-11T03:00:00"
-  expect hotel_time("2027-01-01T01:00+05:45", -210) == "2026-12-31T15:45:00"
-  expect hotel_time("9999-12-31T23:00Z", 540) is none
-}
-
-test "an arrival can move by two days, and only the hotel's date has to be on the calendar" {
-  expect hotel_time("2028-02-28T23:59-23:59", 1439) == "2028-03-01T23:57:00"
-  expect hotel_time("2028-03-01T00:00+23:59", -1439) == "2028-02-28T00:02:00"
-  expect hotel_time("0000-01-01T00:00+01:00", 60) == "0000-01-01T00:00:00"
-  expect hotel_time("0000-01-01T00:00+01:00", 59) is none
+test "an arrival with an offset is refused, even if it's the hotel's" {
+  text = each("2027-03-10T18:00Z", "2027-01-01T01:00+05:45", "2027-03-10T15:00+09:00")
+  expect parse(text, each(0, 540)) fails :not_one_time
 }
 
 test "24:00 is the midnight at the end of the day" {
@@ -39,14 +34,14 @@ test "an arrival needs a real date, and a time to the minute" {
     "",
     "2027-03-10",
     "2027-03-10T15",
-    "2027-03-10+09:00",
     "2027-02-29T15:00",
     "2027-03-10T25:00",
     "2027-03-10T15:00:30",
     "2027-03-10T15:00:00.001",
     "2027-03-10T15:00:00.000000001",
   )
-  expect parse(text, 0) is none
+  expect parse(text, 0) fails :unreadable
+  expect hotel_time("2027-03-10+09:00", 0) is none
 }
 
 // How an arrival may be typed, whether or not it's a form that's accepted.
@@ -82,7 +77,7 @@ test "an arrival is accepted just when it's written to the minute, and has the t
       is_known_form = date is "2027-03-10" | "2027-W10-3" and colon == ":"
       for offset in offsets {
         text = "{date}{separator}{typed_clock(hour, minute, precision, colon)}{offset}"
-        if is_known_form and is_on_a_clock and is_whole_minute {
+        if is_known_form and is_on_a_clock and is_whole_minute and offset == "" {
           expect hotel_time(text, 540) == typed_time
         } else {
           expect hotel_time(text, 540) is none
@@ -108,7 +103,9 @@ test "a time that's followed by a second time, an offset or a zone is refused" (
   }
 
   for seconds in ["", ":00", ":00.0"] {
-    for ending in endings { expect hotel_time("{typed}{seconds}{ending}", hotel) is none }
+    for ending in endings {
+      expect parse("{typed}{seconds}{ending}", hotel) fails :not_one_time
+    }
   }
 }
 

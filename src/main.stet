@@ -21,13 +21,13 @@ type Command =
   | compare(first: Text, second: Text, Compare)  // say which of two codes is more generous
 
 data Explain {
-  arrival: Text,  // the date and time of arrival, such as 2027-03-10T15:00
+  arrival: Text,  // the hotel's date and time at the arrival, such as 2027-03-10T15:00
   offset: Text,   // the hotel's offset from UTC, such as +09:00
   rooms: Rooms,   // each room's code and nightly prices, such as 3D1N 120+120+130.50
 }
 
 data Compare {
-  arrival: Text,  // the date and time of arrival, such as 2027-03-10T15:00
+  arrival: Text,  // the hotel's date and time at the arrival, such as 2027-03-10T15:00
   offset: Text,   // the hotel's offset from UTC, such as +09:00
   prices: Text,   // the nightly prices, such as 120+120+130.50
 }
@@ -67,8 +67,17 @@ fn read_arrival(time_text: Str, offset_text: Str) -> Arrival {
     message: "can't read the offset \"{offset_text}\": write it as in +09:00 or -03:30",
   }
 
-  arrival.parse(time_text, offset) else fail BadInput {
-    message: "can't read the arrival \"{time_text}\": write a date and time as in 2027-03-10T15:00",
+  arrival.parse(time_text, offset) catch refusal {
+    fail BadInput { message: why_refused(time_text, refusal) }
+  }
+}
+
+fn why_refused(text: Str, refusal: arrival.Refusal) -> Text {
+  example = "as in 2027-03-10T15:00"
+  match refusal {
+    :unreadable => "can't read the arrival \"{text}\": write a date and time {example}"
+    :not_one_time => "can't use the arrival \"{text}\": "
+      + "give a single time in the hotel's own time, with no offset or zone, {example}"
   }
 }
 

@@ -47,7 +47,7 @@ test "explain gives the spec's example in sentences" with scenarios {
 
 test "deadlines have the hotel's date, and a later term may cost less" with scenarios {
   with_tool(() => {
-    expect run_command("explain --arrival 2027-03-10T02:00Z --offset -03:30 --room 14D1N_3D50P 80")
+    expect run_command("explain --arrival 2027-03-09T22:30 --offset -03:30 --room 14D1N_3D50P 80")
       == printed("""
         Arrival is on Tuesday 9 March 2027 at 22:30. All times are the hotel's (UTC-03:30).
         The stay costs 80.00.

@@ -143,10 +143,7 @@ pub data Refusal { message: Text }
 
 // The expected output, which has a line for each deadline at which `describe` says something new.
 pub fn report(arrival: Arrival, codes: [Code], total: Int, describe: fn(Event) -> Text) -> Text {
-  arrives = arrival.shown(0) else fail Refusal {
-    message: "can't read the arrival \"{arrival.text()}\": write a date and time as in 2027-03-10T15:00",
-  }
-
+  arrives = arrival.shown(0) else panic("an arrival is in the years 0 to 9999")
   var opening = "At any time", changes = ""
   for day in deadlines(codes) {
     if describe(:cancel(day)) == describe(:cancel(day + 1)) { continue }

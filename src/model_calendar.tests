@@ -59,21 +59,12 @@ type Minute = Int where 0 <= it < day_minutes
 // The sign is drawn by itself, so that offsets such as -00:30 come up.
 data Offset { is_west: Bool = false, size: Minute }
 
-fn Offset.minutes(self) -> Int {
-  if @is_west { -@size } else { @size }
+fn Offset.text(self) -> Text {
+  "{if @is_west and @size > 0 { "-" } else { "+" }}{clock(@size)}"
 }
-
-fn Offset.text(self) -> Text { "{if @minutes() < 0 { "-" } else { "+" }}{clock(@size)}" }
 
 // An arrival as the traveler writes it. A day past the end of its month stands for the last day.
-pub data Arrival {
-  year: Year,
-  month: Month,
-  day: Day,
-  minute: Minute,
-  own_offset: Offset?,
-  hotel_offset: Offset,
-}
+pub data Arrival { year: Year, month: Month, day: Day, minute: Minute, hotel_offset: Offset }
 
 fn Arrival.date(self) -> Date {
   year = match @year {
@@ -84,25 +75,22 @@ fn Arrival.date(self) -> Date {
   Date { year, month: @month, day: min(@day, days_in(year, @month)) }
 }
 
-pub fn Arrival.text(self) -> Text {
+fn Arrival.text(self) -> Text {
   date = @date()
   "{date.year.zero_pad(4)}-{date.month.zero_pad(2)}-{date.day.zero_pad(2)}T{clock(@minute)}"
-    + (@own_offset?.text() else "")
 }
 
 pub fn Arrival.offset_text(self) -> Text { @hotel_offset.text() }
 
 pub fn Arrival.options(self) -> Text { "--arrival {@text()} --offset {@offset_text()}" }
 
-// What the hotel's clock shows this many days earlier. It's none outside the years 0 to 9999.
+// What the hotel's clock shows this many days earlier. It's none before the year 0.
 pub fn Arrival.shown(self, days_before: Int) -> Text? {
-  in_utc = @minute - (@own_offset else @hotel_offset).minutes()
-  at_hotel = in_utc - days_before * day_minutes + @hotel_offset.minutes()
-  date = @date().plus(at_hotel.floor_div(day_minutes))
-  if not 0 <= date.year <= 9999 { return none }
+  date = @date().plus(-days_before)
+  if date.year < 0 { return none }
 
   day = "{date.weekday()} {date.day} {months.words().list()[date.month - 1]}"
-  "{day} {date.year.zero_pad(4)} at {clock(at_hotel.floor_mod(day_minutes))}"
+  "{day} {date.year.zero_pad(4)} at {clock(@minute)}"
 }
 
 // It's just after a leap day at the hotel, and in UTC it's still the day before.
@@ -111,7 +99,6 @@ const in_kathmandu = Arrival {
   month: 3,
   day: 3,
   minute: 90,
-  own_offset: none,
   hotel_offset: Offset { size: 345 },
 }
 
@@ -121,6 +108,4 @@ test "the model's calendar has the right dates" {
   expect in_kathmandu.shown(3) == "Tuesday 29 February 2028 at 01:30"
   expect in_kathmandu.shown(63) == "Friday 31 December 2027 at 01:30"
   expect in_kathmandu.shown(46_755) == "Wednesday 28 February 1900 at 01:30"
-  expect Arrival { ..in_kathmandu, own_offset: Offset { size: 540 } }.shown(0)
-    == "Thursday 2 March 2028 at 22:15"
 }

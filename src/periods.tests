@@ -1,7 +1,7 @@
 import ./arrival
 
 fn dated(arrives: Str, values: Schedule<Int>) -> List<Text> {
-  in_tokyo = arrival.parse(arrives, 540) else panic("the arrival is valid")
+  in_tokyo = arrival.parse(arrives, 540)
   of(in_tokyo, values).map(((period, value)) => match period {
     :always => "always {value}"
     :before(end) => "before {end} {value}"
@@ -17,7 +17,7 @@ test "each value has the date on which it begins" {
   var values = schedule.constant(0)
   values.set_from(366, 20)
   values.set_from(0, 10)
-  expect dated("2028-12-31T18:00Z", values) == [
+  expect dated("2029-01-01T03:00", values) == [
     "before 2028-01-01T03:00:00 0",
     "from 2028-01-01T03:00:00 20",
     "from 2029-01-01T03:00:00 10",
