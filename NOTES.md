@@ -2,12 +2,6 @@
 
 ## Open questions
 - **Should the hotel's daylight saving count?** It doesn't, since only an offset is given. For Paris on 2 November 2027 at +01:00, `7D` is shown as 26 October at 15:00, which is right on the hotel's clock. But that clock is then at +02:00, so a traveler who converts by the printed offset cancels an hour late. Taking a zone's name would mend that.
-- **May a charge fall as the arrival gets closer?** On a one-night stay, `14D1N_3D50P` asks for the whole price from 14 days out, and for half from 3 days. The code is taken at its word: each term replaces the one before it. So `compare` calls it more generous than `14D1N`. A supplier might mean the highest charge so far.
-- **At what time of day is a deadline?** At the arrival's time of day, so `3D` before 10 March at 15:00 is 7 March at 15:00. A supplier might count from midnight.
-- **What does a no-show cost if the code has no `NS` term?** The same as the term nearest to the arrival, so that no charge is invented. A supplier might mean the whole stay.
-- **When does a late cancellation become a no-show?** A code doesn't say, so that's left to the hotel. The last term has no end, `0D` begins at the arrival time, and a no-show is priced separately. So `NS100P` prints "At any time, cancelling is free", and a `0D` term can decide a comparison by moments after the arrival. Cancelling could end at the arrival time instead.
-- **Which nights does `2N` charge if their prices differ?** The first two, and not the average or the dearest.
-- **Can merged rooms have different arrivals or hotels?** No. They share one arrival and one offset, and each has its own code, prices and number of nights.
 
 ## Rules that must always hold
 1. I'm told what the code says for the moment at which I cancel, exact to the cent.
@@ -19,6 +13,12 @@
 7. The arrival that I'm shown is the time that I typed, or I'm refused.
 
 ## Other rules
+- A later term replaces an earlier one, even if it costs less. On a one-night stay, `14D1N_3D50P` asks for the whole price from 14 days out, and for half from 3 days.
+- A deadline falls at the arrival's time of day, so `3D` before 10 March at 15:00 is 7 March at 15:00.
+- With no `NS` term, a no-show costs what the last term does.
+- The last term has no end, and a no-show is priced separately. So `NS100P` prints "At any time, cancelling is free", and a `0D` term can decide a comparison by moments after the arrival.
+- `2N` is the first two nights, even if their prices differ.
+- Merged rooms share one arrival and one hotel. Each has its own code, prices and number of nights.
 - Cancelling exactly at a deadline already costs the new charge.
 - The hotel has one fixed offset, so daylight saving isn't applied. If its clocks change between a deadline and the arrival, the deadline keeps the arrival's time of day, and only the given offset is shown.
 - An arrival needs a date with dashes and a time of day to the minute, with a colon. Seconds other than `00` are refused. So is any offset or zone of its own, even `Z` or the hotel's.

@@ -13,7 +13,7 @@ A code is a list of terms joined by `_`, in any order and in either case.
 | `3D50P` | From 3 days before the arrival, it costs 50 percent of the stay instead. |
 | `NS100P` | Not showing up costs the whole stay. Without an `NS` term, it costs the same as the term nearest to the arrival. |
 
-Cancelling is free before the first deadline. [NOTES.md](NOTES.md) has the finer points, and those that are worth confirming with a supplier.
+Cancelling is free before the first deadline. [NOTES.md](NOTES.md) has the finer points.
 
 ## Explain
 Give the arrival in the hotel's time, the hotel's offset from UTC, and each room's code and nightly prices. Prices are joined by `+`, so that 1,200 can't be mistaken for two nights. The arrival is one time on the hotel's clock, so a check-in window such as `15:00-18:00` is refused, as is an arrival with an offset or a zone of its own.
