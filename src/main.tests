@@ -101,6 +101,21 @@ test "a check-in window isn't taken for an offset" with scenarios {
   })
 }
 
+test "a deadline across a change of the clocks has its own offset" with scenarios {
+  in_paris = "--arrival 2027-11-02T15:00 --zone Europe/Paris"
+  with_tool(() => {
+    expect run_command("explain {in_paris} --room 7D1N_1D100P 100+100") == printed("""
+      Arrival is on Tuesday 2 November 2027 at 15:00 (UTC+01:00). All times are the hotel's (Europe/Paris).
+      The stay costs 200.00.
+
+      Before Tuesday 26 October 2027 at 15:00 (UTC+02:00), cancelling is free.
+      From Tuesday 26 October 2027 at 15:00 (UTC+02:00), cancelling costs 100.00.
+      From Monday 1 November 2027 at 15:00 (UTC+01:00), cancelling costs 200.00, the full price.
+      Not showing up costs 200.00, the full price.
+      """)
+  })
+}
+
 test "several rooms share one timeline" with scenarios {
   rooms = "--room 14D1N_3D50P_NS100P 120+120+130.50 --room 7D25P_3D100P 90+90"
   with_tool(() => {
