@@ -1,7 +1,8 @@
 // These tests run the real main on a simulated machine.
 import server/scenarios { CommandResult, run_command }
 import ./model
-import ./model_calendar
+import ./model_calendar { AtHotel }
+import ./model_zones
 
 fn with_tool(scene: fn()) { scenarios.run(main, autostart: false, scene) }
 
@@ -194,7 +195,7 @@ test "compare ends with its verdict" with scenarios {
 }
 
 fn expected_explanation(
-  arrival: model_calendar.Arrival,
+  arrival: any AtHotel,
   rooms: [(model.Code, model.Prices)],
 ) -> CommandResult {
   total = rooms.sum(((_, prices)) => prices.total())
@@ -225,7 +226,7 @@ test "explain matches the model" (
 }
 
 fn expected_comparison(
-  arrival: model_calendar.Arrival,
+  arrival: any AtHotel,
   first: model.Code,
   second: model.Code,
   prices: model.Prices,
@@ -265,6 +266,27 @@ test "compare matches the model" (
   with_tool(() => {
     expect run_command("compare {arrival.options()} {arguments}")
       == expected_comparison(arrival, first, second, prices)
+  })
+}
+
+test "explain and compare match the model where the clocks change" (
+  timing: model_zones.Timing,
+  codes: (model.Code, model.Code),
+  prices: model.Prices,
+) with scenarios {
+  // The daily code has a deadline on the day of the change, whenever the arrival is after it.
+  (first, second) = (codes.0.within(6), codes.1.within(6))
+  rooms = [(first, prices), (model.daily_code(), model.Prices { cents: [100] })]
+  in_rooms =
+    rooms.map(((terms, nights)) => "--room {terms.argument()} {nights.argument()}").join(" ")
+  compared = "{first.argument()} {second.argument()} --prices {prices.argument()}"
+  with_tool(() => {
+    for arrival in timing.arrivals() {
+      expect run_command("explain {arrival.options()} {in_rooms}")
+        == expected_explanation(arrival, rooms)
+      expect run_command("compare {arrival.options()} {compared}")
+        == expected_comparison(arrival, first, second, prices)
+    }
   })
 }
 

@@ -1,7 +1,7 @@
 // A slow model of the program, which works out each day's charge from scratch in whole cents. It
 // shares no code with the program.
 import random
-import ./model_calendar { Arrival }
+import ./model_calendar { AtHotel }
 
 const furthest_deadline = 3_652_424
 
@@ -24,6 +24,15 @@ pub const reaches = [6, 800, 700_000, furthest_deadline]
 
 pub fn Code.within(self, reach: Int) -> Code {
   Code { ..self, fees: Map.of_pairs(@fees.map((day, fee) => (Day(day % (reach + 1)), fee))) }
+}
+
+// Its charge rises on each of the last eight days.
+pub fn daily_code() -> Code {
+  days = [0, 1, 2, 3, 4, 5, 6, 7]
+  Code {
+    fees: Map.of(days, day => (Day(day), Fee.percent(Percentage(80 - 10 * day)))),
+    no_show: none,
+  }
 }
 
 // The traveler cancels exactly this many days before the arrival, or doesn't show up.
@@ -142,7 +151,13 @@ pub fn events(codes: [Code]) -> List<Event> {
 pub data Refusal { message: Text }
 
 // The expected output, which has a line for each deadline at which `describe` says something new.
-pub fn report(arrival: Arrival, codes: [Code], total: Int, describe: fn(Event) -> Text) -> Text {
+pub fn report(
+  arrival: any AtHotel,
+  codes: [Code],
+  total: Int,
+  describe: fn(Event) -> Text,
+) -> Text {
+  if arrival.refusal() is some(message) { fail Refusal { message } }
   arrives = arrival.shown(0) else panic("an arrival is in the years 0 to 9999")
   var opening = "At any time", changes = ""
   for day in deadlines(codes) {
@@ -154,7 +169,7 @@ pub fn report(arrival: Arrival, codes: [Code], total: Int, describe: fn(Event) -
   }
 
   """
-    Arrival is on {arrives}. All times are the hotel's (UTC{arrival.offset_text()}).
+    Arrival is on {arrives}. All times are the hotel's ({arrival.clock_name()}).
     The stay costs {amount(total)}.
 
     {opening}, cancelling {describe(:cancel(furthest_deadline + 1))}.

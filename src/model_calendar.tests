@@ -1,14 +1,14 @@
 // The model's calendar and clock. It counts a month at a time, and uses no library for dates.
 
 // The year may be outside 0 to 9999.
-data Date { year: Int, month: Int, day: Int }
+pub data Date { year: Int, month: Int, day: Int }
 
 fn days_in(year: Int, month: Int) -> Int {
   is_leap = year % 4 == 0 and (year % 100 != 0 or year % 400 == 0)
   [31, if is_leap { 29 } else { 28 }, 31, 30, 31, 30, 31, 31, 30, 31, 30, 31][month - 1]
 }
 
-fn Date.plus(self, days: Int) -> Date {
+pub fn Date.plus(self, days: Int) -> Date {
   var year = @year, month = @month, day = @day + days
   while day < 1 {
     if month == 1 {
@@ -35,7 +35,7 @@ fn Date.plus(self, days: Int) -> Date {
 }
 
 // This is Zeller's congruence. The weekdays repeat every 400 years.
-fn Date.weekday(self) -> Str {
+pub fn Date.weekday(self) -> Str {
   (year, month) = if @month < 3 { (@year + 399, @month + 12) } else { (@year, @month) }
   index = (@day + 13 * (month + 1) / 5 + year + year / 4 - year / 100 + year / 400) % 7
   ["Saturday", "Sunday", "Monday", "Tuesday", "Wednesday", "Thursday", "Friday"][index]
@@ -44,9 +44,27 @@ fn Date.weekday(self) -> Str {
 const months =
   "January February March April May June July August September October November December"
 
+pub fn Date.digits(self) -> Text {
+  "{@year.zero_pad(4)}-{@month.zero_pad(2)}-{@day.zero_pad(2)}"
+}
+
+pub fn Date.in_words(self) -> Text {
+  "{@weekday()} {@day} {months.words().list()[@month - 1]} {@year.zero_pad(4)}"
+}
+
+// An arrival at a hotel, as it's typed and as it should be printed.
+pub trait AtHotel {
+  options(self) -> Text
+  clock_name(self) -> Text
+  refusal(self) -> Text?
+
+  // When a deadline this many days earlier begins. It's none before the year 0.
+  shown(self, days_before: Int) -> Text?
+}
+
 const day_minutes = 24 * 60
 
-fn clock(minutes: Int) -> Text { "{(minutes / 60).zero_pad(2)}:{(minutes % 60).zero_pad(2)}" }
+pub fn clock(minutes: Int) -> Text { "{(minutes / 60).zero_pad(2)}:{(minutes % 60).zero_pad(2)}" }
 
 // Generated numbers lean to the ends of their range, so likely years have a case of their own.
 type LikelyYear = Int where 1999 <= it <= 2101
@@ -54,7 +72,7 @@ type AnyYear = Int where 0 <= it <= 9999
 type Year = likely(LikelyYear) | far(AnyYear)
 type Month = Int where 1 <= it <= 12
 type Day = Int where 1 <= it <= 31
-type Minute = Int where 0 <= it < day_minutes
+pub type Minute = Int where 0 <= it < day_minutes
 
 // The sign is drawn by itself, so that offsets such as -00:30 come up.
 data Offset { is_west: Bool = false, size: Minute }
@@ -75,22 +93,20 @@ fn Arrival.date(self) -> Date {
   Date { year, month: @month, day: min(@day, days_in(year, @month)) }
 }
 
-fn Arrival.text(self) -> Text {
-  date = @date()
-  "{date.year.zero_pad(4)}-{date.month.zero_pad(2)}-{date.day.zero_pad(2)}T{clock(@minute)}"
-}
+pub Arrival is AtHotel {
+  fn options(self) -> Text {
+    "--arrival {@date().digits()}T{clock(@minute)} --offset {@hotel_offset.text()}"
+  }
 
-pub fn Arrival.offset_text(self) -> Text { @hotel_offset.text() }
+  fn clock_name(self) -> Text { "UTC{@hotel_offset.text()}" }
 
-pub fn Arrival.options(self) -> Text { "--arrival {@text()} --offset {@offset_text()}" }
+  fn refusal(self) -> Text? { none }
 
-// What the hotel's clock shows this many days earlier. It's none before the year 0.
-pub fn Arrival.shown(self, days_before: Int) -> Text? {
-  date = @date().plus(-days_before)
-  if date.year < 0 { return none }
-
-  day = "{date.weekday()} {date.day} {months.words().list()[date.month - 1]}"
-  "{day} {date.year.zero_pad(4)} at {clock(@minute)}"
+  fn shown(self, days_before: Int) -> Text? {
+    date = @date().plus(-days_before)
+    if date.year < 0 { return none }
+    "{date.in_words()} at {clock(@minute)}"
+  }
 }
 
 // It's just after a leap day at the hotel, and in UTC it's still the day before.

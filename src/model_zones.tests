@@ -1,0 +1,125 @@
+// The model's hotels whose clocks change. Their rules are written out here, and use no library.
+import ./model_calendar { Date, Minute, clock }
+
+const hour = 3600
+const day = 24 * hour
+
+// The clocks change `at` this many seconds into the date, as they were before the change. The
+// offsets are in seconds too.
+data Change { zone: Text, date: Date, at: Int, before: Int, after: Int }
+
+fn change(zone: Str, date: Date, at: Int, before: Int, after: Int) -> Change {
+  Change { zone, date, at, before, after }
+}
+
+fn on(year: Int, month: Int, day_of_month: Int) -> Date { Date { year, month, day: day_of_month } }
+
+fn sunday_from(date: Date) -> Date {
+  var sunday = date
+  while sunday.weekday() != "Sunday" { sunday = sunday.plus(1) }
+  sunday
+}
+
+// Today's rules apply in these years.
+type Year = Int where 2009 <= it <= 9999
+
+// These each come long after the zone's previous change, and long before its next.
+fn changes(year: Year) -> List<Change> {
+  [
+    change("Europe/Paris", sunday_from(on(year, 3, 25)), 2 * hour, hour, 2 * hour),
+    change("Europe/Paris", sunday_from(on(year, 10, 25)), 3 * hour, 2 * hour, hour),
+    change("America/New_York", sunday_from(on(year, 3, 8)), 2 * hour, -5 * hour, -4 * hour),
+    change("America/New_York", sunday_from(on(year, 11, 1)), 2 * hour, -4 * hour, -5 * hour),
+
+    // By half an hour.
+    change("Australia/Lord_Howe", sunday_from(on(year, 4, 1)), 2 * hour, 39_600, 37_800),
+    change("Australia/Lord_Howe", sunday_from(on(year, 10, 1)), 2 * hour, 37_800, 39_600),
+
+    // Over midnight, and back into the day before.
+    change("America/Sao_Paulo", on(2018, 11, 4), 0, -3 * hour, -2 * hour),
+    change("America/St_Johns", on(2006, 10, 29), 60, -9000, -12_600),
+
+    // From offsets that have seconds. Juneau had a whole day twice.
+    change("Africa/Monrovia", on(1972, 1, 7), 0, -2670, 0),
+    change("Europe/Paris", on(1911, 3, 11), 0, 561, 0),
+    change("America/Juneau", on(1867, 10, 19), 56_012, 54_139, -32_261),
+  ]
+}
+
+// Most times of day are far from a change, so those near it have a case of their own.
+type Tens = Int where -7 <= it <= 7
+type Nudge = Int where -1 <= it <= 1
+type TimeOfDay = near_the_change(Tens, Nudge) | at_minute(Minute)
+type DaysAfter = Int where -1 <= it <= 6
+
+// This is drawn once, and tried at each change.
+pub data Timing { year: Year, days_after: DaysAfter, time: TimeOfDay }
+
+// Its times are in seconds from the start of the change's date, on the hotel's clock or in UTC.
+pub type Arrival { change: Change, typed: Int }
+
+pub fn Timing.arrivals(self) -> List<Arrival> { changes(@year).map(near => @arrival(near)) }
+
+fn Timing.arrival(self, near: Change) -> Arrival {
+  minute = match @time {
+    :near_the_change(tens, nudge) => near.at / 60 + 10 * tens + nudge
+    :at_minute(any_minute) => Int(any_minute)
+  }
+
+  Arrival { change: near, typed: @days_after * day + minute * 60 }
+}
+
+fn Change.in_utc(self) -> Int { @at - @before }
+
+fn Change.offset(self, in_utc: Int) -> Int {
+  if in_utc < @in_utc() { @before } else { @after }
+}
+
+// When the clock first shows this time or later. That's as it ticks up to it, or else as it jumps.
+fn Change.first_reaches(self, time: Int) -> Int {
+  [time - @before, time - @after, @in_utc()]
+      .filter(in_utc => in_utc + @offset(in_utc) >= time)
+      .min()
+    else panic("the clock gets there in the end")
+}
+
+fn with_any_seconds(seconds: Int) -> Text {
+  clock(seconds / 60) + if seconds % 60 == 0 { "" } else { ":{(seconds % 60).zero_pad(2)}" }
+}
+
+fn Arrival.text(self) -> Text {
+  "{@change.date.plus(@typed.floor_div(day)).digits()}T{clock(@typed.floor_mod(day) / 60)}"
+}
+
+pub Arrival is model_calendar.AtHotel {
+  fn options(self) -> Text { "--arrival {@text()} --zone {@change.zone}" }
+
+  fn clock_name(self) -> Text { @change.zone }
+
+  fn refusal(self) -> Text? {
+    in_utc = @change.first_reaches(@typed)
+    if in_utc + @change.offset(in_utc) == @typed { return none }
+    "can't use the arrival \"{@text()}\": the hotel's clocks skip that time"
+  }
+
+  fn shown(self, days_before: Int) -> Text? {
+    in_utc = @change.first_reaches(@typed - days_before * day)
+    offset = @change.offset(in_utc)
+    date = @change.date.plus((in_utc + offset).floor_div(day))
+    time = with_any_seconds((in_utc + offset).floor_mod(day))
+    sign = if offset < 0 { "-" } else { "+" }
+    "{date.in_words()} at {time} (UTC{sign}{with_any_seconds(offset.abs())})"
+  }
+}
+
+test "the model's zones have the right times" {
+  spring = Timing { year: 2027, days_after: 3, time: :at_minute(150) }.arrivals()[0]
+  expect spring.options() == "--arrival 2027-03-31T02:30 --zone Europe/Paris"
+  expect spring.shown(2) == "Monday 29 March 2027 at 02:30 (UTC+02:00)"
+  expect spring.shown(3) == "Sunday 28 March 2027 at 03:00 (UTC+02:00)"
+  expect spring.shown(7) == "Wednesday 24 March 2027 at 02:30 (UTC+01:00)"
+
+  autumn = Timing { year: 2027, days_after: 3, time: :at_minute(90) }.arrivals()[3]
+  expect autumn.shown(0) == "Wednesday 10 November 2027 at 01:30 (UTC-05:00)"
+  expect autumn.shown(3) == "Sunday 7 November 2027 at 01:30 (UTC-04:00)"
+}
