@@ -1,7 +1,7 @@
 # Notes
 
 ## Open questions
-- **Should the hotel's daylight saving count?** It doesn't, since only an offset is given. For Paris on 2 November 2027 at +01:00, `7D` is shown as 26 October at 15:00, which is right on the hotel's clock. But that clock is then at +02:00, so a traveler who converts by the printed offset cancels an hour late. Taking a zone's name would mend that.
+None.
 
 ## Rules that must always hold
 1. I'm told what the code says for the moment at which I cancel, exact to the cent.
@@ -11,6 +11,7 @@
 5. Normalizing a code never changes what I'd pay.
 6. A policy is called more generous only if it never costs me more, even for a no-show, and sometimes costs me less.
 7. The arrival that I'm shown is the time that I typed, or I'm refused.
+8. With a zone, each printed time and its offset name the very moment at which that charge begins at the hotel.
 
 ## Other rules
 - A later term replaces an earlier one, even if it costs less. On a one-night stay, `14D1N_3D50P` asks for the whole price from 14 days out, and for half from 3 days.
@@ -20,7 +21,9 @@
 - `2N` is the first two nights, even if their prices differ.
 - Merged rooms share one arrival and one hotel. Each has its own code, prices and number of nights.
 - Cancelling exactly at a deadline already costs the new charge.
-- The hotel has one fixed offset, so daylight saving isn't applied. If its clocks change between a deadline and the arrival, the deadline keeps the arrival's time of day, and only the given offset is shown.
+- `7D` is seven calendar days on the hotel's clock, even if that isn't 168 hours. A term that has begun stays in force when the clock goes back.
+- A zone's offset is printed with seconds only if it has any. So is a time, which only has them if the clock jumped to it, as Monrovia's did to 00:44:30 on 7 January 1972.
+- Any name with a slash that IANA has is accepted, including old ones such as `US/Eastern` and fixed ones such as `Etc/GMT+5`. It's printed as it was typed.
 - An arrival needs a date with dashes and a time of day to the minute, with a colon. Seconds other than `00` are refused. So is any offset or zone of its own, even `Z` or the hotel's.
 - `24:00` is the midnight at the end of its day. An arrival is refused if the hotel's date for it is outside the years 0 to 9999.
 - A percentage is rounded once for each room, and half a cent goes up.

@@ -16,7 +16,11 @@ A code is a list of terms joined by `_`, in any order and in either case.
 Cancelling is free before the first deadline. [NOTES.md](NOTES.md) has the finer points.
 
 ## Explain
-Give the arrival in the hotel's time, the hotel's offset from UTC, and each room's code and nightly prices. Prices are joined by `+`, so that 1,200 can't be mistaken for two nights. The arrival is one time on the hotel's clock, so a check-in window such as `15:00-18:00` is refused, as is an arrival with an offset or a zone of its own.
+Give the arrival in the hotel's time, the hotel's zone or its offset from UTC, and each room's code and nightly prices. Prices are joined by `+`, so that 1,200 can't be mistaken for two nights. The arrival is one time on the hotel's clock, so a check-in window such as `15:00-18:00` is refused, as is an arrival with an offset or a zone of its own.
+
+`explain` and `compare` each take exactly one of these:
+- `--zone Europe/Paris` follows the hotel's clock as it changes. The name is IANA's, is spelled exactly and has a slash. The program has edition 2026f of IANA's zone rules built in, so it doesn't know of changes that were announced later.
+- `--offset +09:00` is one fixed offset, with no daylight saving. If the hotel's clocks change between a deadline and the arrival, that deadline is shown with the wrong offset, and you could miss it by converting it. Use `--zone` for such a hotel.
 
     $ out/cancellation explain --arrival 2027-03-10T15:00 --offset +09:00 --room 14D1N_3D50P_NS100P 120+120+130.50
     Arrival is on Wednesday 10 March 2027 at 15:00. All times are the hotel's (UTC+09:00).
@@ -37,6 +41,19 @@ Repeat `--room` to see what it costs to cancel all the rooms together.
     From Wednesday 24 February 2027 at 15:00, cancelling costs 120.00.
     From Wednesday 3 March 2027 at 15:00, cancelling costs 165.00.
     Not showing up costs 300.00.
+
+With a zone, each time has the offset that's in force at that moment.
+
+    $ out/cancellation explain --arrival 2027-11-02T15:00 --zone Europe/Paris --room 7D1N_1D100P 100+100
+    Arrival is on Tuesday 2 November 2027 at 15:00 (UTC+01:00). All times are the hotel's (Europe/Paris).
+    The stay costs 200.00.
+
+    Before Tuesday 26 October 2027 at 15:00 (UTC+02:00), cancelling is free.
+    From Tuesday 26 October 2027 at 15:00 (UTC+02:00), cancelling costs 100.00.
+    From Monday 1 November 2027 at 15:00 (UTC+01:00), cancelling costs 200.00, the full price.
+    Not showing up costs 200.00, the full price.
+
+A term begins at the first moment when the hotel's clock shows its deadline or later. So a time that comes twice means the first, and one that's skipped means the moment of the jump: a skipped 02:30 in Paris is printed as 03:00. An arrival that comes twice also means the first, but one that's skipped is refused.
 
 ## Normalize
 The normal form is in capitals, has its deadlines from the earliest to the latest, leaves out those that change nothing, and ends with `NS`.

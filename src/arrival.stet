@@ -1,25 +1,12 @@
 // The arrival and its deadlines, on the hotel's clock.
 import time
 import zone { LocalTime }
-import ./schedule { Days, is_reached }
+import ./hotel_clock { HotelClock, Reading }
+import ./schedule { Days, is_reached, max_days }
 
-pub type Arrival { pub readonly local: LocalTime, pub readonly offset: time.Offset }
-  // Times are printed to the minute, so anything finer would be hidden from the traveler.
+pub type Arrival { pub readonly local: LocalTime, pub readonly clock: HotelClock }
+  // An arrival is typed to the minute.
   claim @local.time.second == 0 and @local.time.ms == 0
-
-// Reads an offset from UTC, such as +09:00, -0330 or Z.
-pub fn parse_offset(text: Str) -> time.Offset? {
-  claim every minutes: time.Offset {
-    (result == minutes) == (zone.parse("%z", text)?.offset == minutes * 60)
-  }
-
-  seconds = try (try zone.parse("%z", text)).offset
-  if seconds % 60 != 0 { return none }
-  time.Offset.of(seconds / 60)
-}
-
-// The moment at which a clock that's this far ahead of UTC shows `local`.
-spec fn moment_of(local: LocalTime, ahead: Duration) -> Moment { local.date.at(local.time) - ahead }
 
 // It's laid out like 2027-03-10T15:00, and doesn't go on to a 60th second.
 spec fn is_in_usual_form(text: [u8]) -> Bool {
@@ -30,16 +17,33 @@ spec fn is_in_usual_form(text: [u8]) -> Bool {
 }
 
 // Why an arrival can't be used.
-pub type Refusal = unreadable | not_one_time
+pub type Refusal = unreadable | not_one_time | skipped
 
 // Reads a date and a time to the minute on the hotel's clock, such as 2027-03-10T15:00.
-pub fn parse(text: Str, offset: time.Offset) -> Arrival {
-  // The arrival is the date and time that were typed, and no offset was typed with them.
+pub fn parse(text: Str, take clock: HotelClock) -> Arrival {
+  // The arrival is shown with the date and time that were typed, on the clock that was given.
   claim if succeeds {
     zone.parse_iso8601(text) is some(written)
-      and result.local == written.local_time()
+      and result.reading().shown == as_in_utc(written.local_time())
+      and identical(result.clock, clock)
+  }
+
+  // It's accepted whenever it's written properly, unless the clock jumps over it.
+  claim if parse_local(text) returns local {
+    succeeds == (clock.first_reading(as_in_utc(local)).shown == as_in_utc(local))
+  }
+
+  arrival = Arrival { local: parse_local(text), clock }
+  if arrival.reading().shown != as_in_utc(arrival.local) { fail Refusal.skipped }
+  arrival
+}
+
+fn parse_local(text: Str) -> LocalTime {
+  // It's the date and time that were typed, and no offset was typed with them.
+  claim if succeeds {
+    zone.parse_iso8601(text) is some(written)
+      and result == written.local_time()
       and written.offset is none
-      and result.offset == offset
   }
 
   // In the usual form, it's accepted whenever that's a whole minute.
@@ -71,7 +75,7 @@ pub fn parse(text: Str, offset: time.Offset) -> Arrival {
     fail Refusal.unreadable
   }
 
-  Arrival { local, offset }
+  local
 }
 
 // Whether something follows the time of day, as in 15:00 JST or 15:00 to 18:00.
@@ -80,22 +84,45 @@ fn goes_on_after_the_time(text: Str) -> Bool {
   after_the_hour.bytes.any(byte => byte is not '0'..='9' | ':' | '.' | ',')
 }
 
-// The moment at which the hotel's clock shows `local`.
-pub spec fn Arrival.moment_of(self, local: LocalTime) -> Moment { moment_of(local, @offset * 1m) }
+fn as_in_utc(local: LocalTime) -> Moment { local.date.at(local.time) }
 
-// How long before the arrival `now` is.
-pub spec fn Arrival.notice(self, now: Moment) -> Duration { @moment_of(@local) - now }
+// What the hotel's clock shows at the arrival. If it shows that twice, this is the first time.
+pub fn Arrival.reading(self) -> Reading { @clock.first_reading(as_in_utc(@local)) }
 
-// Returns none if the deadline would be before the year 0.
-pub fn Arrival.deadline(self, days: Days) -> LocalTime? {
-  claim (result is none) == (time.DayNumber.of(@local.date.day_number() - days) is none)
+// Whether the hotel's clock has reached the arrival's time of day, this many days before it.
+pub spec fn Arrival.is_due(self, days: Days, now: Moment) -> Bool {
+  @clock.has_reached(as_in_utc(@local) - 24h * days, now)
+}
 
-  // A term begins at the very moment when the hotel's clock shows its deadline.
-  claim if result is some(deadline) {
-    every now: Moment {
-      is_reached(days, @notice(now)) == (now >= @moment_of(deadline))
-    }
+// How much notice a traveler gives by cancelling `now`. It's counted on the hotel's clock, in days
+// that are rounded up, so it doesn't grow again when the clock goes back.
+pub spec fn Arrival.notice(self, now: Moment) -> Duration {
+  claim every days: Days { is_reached(days, result) == @is_due(days, now) }
+
+  24h * @nearest_due(0, now)
+}
+
+spec fn Arrival.nearest_due(self, at_least: Days, now: Moment) -> Int {
+  decreases max_days - at_least
+  claim at_least <= result <= max_days + 1
+  claim every days: Days {
+    if days >= at_least { (days >= result) == @is_due(days, now) }
   }
 
-  LocalTime { date: try @local.date.plus_days(-days), time: @local.time }
+  if @is_due(at_least, now) { return at_least }
+  if at_least == max_days { max_days + 1 } else { @nearest_due(at_least + 1, now) }
+}
+
+// Whether a deadline is in the year 0 or later.
+pub fn Arrival.has_date(self, days: Days) -> Bool {
+  time.DayNumber.of(@local.date.day_number() - days) is not none
+}
+
+// What the hotel's clock shows as a term begins.
+pub fn Arrival.deadline(self, days: Days) -> Reading {
+  // The time and its offset name the very moment at which the term begins.
+  claim every now: Moment { is_reached(days, @notice(now)) == (now >= result.moment()) }
+  claim result.offset == @clock.offset_at(result.moment())
+
+  @clock.first_reading(as_in_utc(@local) - 24h * days)
 }

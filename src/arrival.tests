@@ -1,17 +1,17 @@
+fn as_text(reading: Reading) -> Text { zone.format("%FT%T", reading.shown) }
+
 fn hotel_time(text: Str, offset: time.Offset) -> Text? {
-  arrival = parse(text, offset) catch _ { return none }
-  "{arrival.local}"
+  arrival = parse(text, :fixed(offset)) catch _ { return none }
+  as_text(arrival.reading())
 }
 
-fn deadline(text: Str, days: Days) -> Text? { "{try parse(text, 540).deadline(days)}" }
+fn deadline(text: Str, days: Days) -> Text? {
+  arrival = parse(text, :fixed(540))
+  if arrival.has_date(days) { as_text(arrival.deadline(days)) } else { none }
+}
 
-test "offsets" {
-  expect parse_offset(each("+09:00", "+0900", "+09")) == 540
-  expect parse_offset("-03:30") == -210
-  expect parse_offset("-00:30") == -30
-  expect parse_offset(each("Z", "+00:00")) == 0
-  expect parse_offset(each("", "9", "09:00", "+24:00", "+09:60", "+5.5", "+09:00:30", "Asia/Tokyo"))
-    is none
+fn in_paris(text: Str) -> Arrival {
+  parse(text, hotel_clock.in_zone("Europe/Paris") else panic("Paris has a zone"))
 }
 
 test "an arrival is in the hotel's time" {
@@ -21,7 +21,7 @@ test "an arrival is in the hotel's time" {
 
 test "an arrival with an offset is refused, even if it's the hotel's" {
   text = each("2027-03-10T18:00Z", "2027-01-01T01:00+05:45", "2027-03-10T15:00+09:00")
-  expect parse(text, each(0, 540)) fails :not_one_time
+  expect parse(text, :fixed(each(0, 540))) fails :not_one_time
 }
 
 test "24:00 is the midnight at the end of the day" {
@@ -40,7 +40,7 @@ test "an arrival needs a real date, and a time to the minute" {
     "2027-03-10T15:00:00.001",
     "2027-03-10T15:00:00.000000001",
   )
-  expect parse(text, 0) fails :unreadable
+  expect parse(text, :fixed(0)) fails :unreadable
   expect hotel_time("2027-03-10+09:00", 0) is none
 }
 
@@ -104,7 +104,7 @@ test "a time that's followed by a second time, an offset or a zone is refused" (
 
   for seconds in ["", ":00", ":00.0"] {
     for ending in endings {
-      expect parse("{typed}{seconds}{ending}", hotel) fails :not_one_time
+      expect parse("{typed}{seconds}{ending}", :fixed(hotel)) fails :not_one_time
     }
   }
 }
@@ -127,4 +127,17 @@ test "deadlines cross months, years and leap days" {
 test "the ends of the calendar" {
   expect deadline("9999-12-31T23:59", schedule.max_days) == "0000-01-01T23:59:00"
   expect deadline("0000-01-01T00:00", 1) is none
+}
+
+test "an arrival that's skipped is refused, and one that comes twice is the first" {
+  expect in_paris("2027-03-28T{each("02:00", "02:59")}") fails :skipped
+  expect in_paris("2027-03-28T03:00").reading().offset == 7200
+  expect in_paris("2027-10-31T02:30").reading().offset == 7200
+}
+
+test "a 14D deadline in Paris has another offset than the arrival on 28 dates in 2027" {
+  dates =
+    time.Date { year: 2027, month: 1, day: 1 }.through(time.Date { year: 2027, month: 12, day: 31 })
+  arrivals = dates.map(date => in_paris("{date}T15:00"))
+  expect arrivals.count(arrival => arrival.deadline(14).offset != arrival.reading().offset) == 28
 }

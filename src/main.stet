@@ -7,6 +7,7 @@ import system
 import ./arrival { Arrival }
 import ./code
 import ./comparison
+import ./hotel_clock { HotelClock }
 import ./money
 import ./periods
 import ./policy { Policy }
@@ -22,13 +23,15 @@ type Command =
 
 data Explain {
   arrival: Text,  // the hotel's date and time at the arrival, such as 2027-03-10T15:00
-  offset: Text,   // the hotel's offset from UTC, such as +09:00
+  zone: Text?,    // the hotel's time zone, such as Europe/Paris
+  offset: Text?,  // in place of --zone, one fixed offset from UTC, such as +09:00
   rooms: Rooms,   // each room's code and nightly prices, such as 3D1N 120+120+130.50
 }
 
 data Compare {
   arrival: Text,  // the hotel's date and time at the arrival, such as 2027-03-10T15:00
-  offset: Text,   // the hotel's offset from UTC, such as +09:00
+  zone: Text?,    // the hotel's time zone, such as Europe/Paris
+  offset: Text?,  // in place of --zone, one fixed offset from UTC, such as +09:00
   prices: Text,   // the nightly prices, such as 120+120+130.50
 }
 
@@ -38,11 +41,17 @@ type Codes = List<Text> where it.size > 0
 Command is cli.Cli
 
 Explain is cli.Cli {
-  arrival as "--arrival TIME", offset as "--offset OFFSET", rooms as "--room CODE PRICES"
+  arrival as "--arrival TIME",
+  zone as "--zone NAME",
+  offset as "--offset OFFSET",
+  rooms as "--room CODE PRICES"
 }
 
 Compare is cli.Cli {
-  arrival as "--arrival TIME", offset as "--offset OFFSET", prices as "--prices PRICES"
+  arrival as "--arrival TIME",
+  zone as "--zone NAME",
+  offset as "--offset OFFSET",
+  prices as "--prices PRICES"
 }
 
 type BadInput { message: Text }
@@ -62,14 +71,20 @@ fn read_stay(text: Str) -> Stay {
   Stay.of(nights) else fail BadInput { message: "the prices are too large to add up" }
 }
 
-fn read_arrival(time_text: Str, offset_text: Str) -> Arrival {
-  offset = arrival.parse_offset(offset_text) else fail BadInput {
-    message: "can't read the offset \"{offset_text}\": write it as in +09:00 or -03:30",
+fn read_clock(zone_name: Text?, offset_text: Text?) -> HotelClock {
+  match (zone_name, offset_text) {
+    (some(name), none) => hotel_clock.in_zone(name) else fail BadInput {
+      message: "can't use the zone \"{name}\": write an IANA name with a slash, as in Europe/Paris",
+    }
+    (none, some(text)) => :fixed(hotel_clock.parse_offset(text) else fail BadInput {
+      message: "can't read the offset \"{text}\": write it as in +09:00 or -03:30",
+    })
+    else => fail BadInput { message: "give exactly one of --zone and --offset" }
   }
+}
 
-  arrival.parse(time_text, offset) catch refusal {
-    fail BadInput { message: why_refused(time_text, refusal) }
-  }
+fn read_arrival(text: Str, take clock: HotelClock) -> Arrival {
+  arrival.parse(text, clock) catch refusal { fail BadInput { message: why_refused(text, refusal) } }
 }
 
 fn why_refused(text: Str, refusal: arrival.Refusal) -> Text {
@@ -78,6 +93,7 @@ fn why_refused(text: Str, refusal: arrival.Refusal) -> Text {
     :unreadable => "can't read the arrival \"{text}\": write a date and time {example}"
     :not_one_time => "can't use the arrival \"{text}\": "
       + "give a single time in the hotel's own time, with no offset or zone, {example}"
+    :skipped => "can't use the arrival \"{text}\": the hotel's clocks skip that time"
   }
 }
 
@@ -89,12 +105,15 @@ fn explain(options: Explain) -> List<Text> {
 
   merged = timeline.merge(rooms)
     else fail BadInput { message: "the rooms' prices are too large to add up" }
-  sentences.explain(read_arrival(options.arrival, options.offset), merged)
+  sentences.explain(read_arrival(options.arrival, read_clock(options.zone, options.offset)), merged)
 }
 
 fn compare(first: Str, second: Str, options: Compare) -> List<Text> {
   compared = comparison.compare(read_policy(first), read_policy(second), read_stay(options.prices))
-  sentences.compare(read_arrival(options.arrival, options.offset), compared)
+  sentences.compare(
+    read_arrival(options.arrival, read_clock(options.zone, options.offset)),
+    compared,
+  )
 }
 
 fn run(command: Command) -> List<Text> uses nothing {

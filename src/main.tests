@@ -117,6 +117,58 @@ test "a deadline across a change of the clocks has its own offset" with scenario
   })
 }
 
+test "a deadline that's skipped begins at the jump" with scenarios {
+  in_paris = "--arrival 2027-03-31T02:30 --zone Europe/Paris"
+  with_tool(() => {
+    expect run_command("explain {in_paris} --room 7D1N_3D100P 100+100 --room 2D50P 80+80.01")
+      == printed("""
+        Arrival is on Wednesday 31 March 2027 at 02:30 (UTC+02:00). All times are the hotel's (Europe/Paris).
+        The stay costs 360.01.
+
+        Before Wednesday 24 March 2027 at 02:30 (UTC+01:00), cancelling is free.
+        From Wednesday 24 March 2027 at 02:30 (UTC+01:00), cancelling costs 100.00.
+        From Sunday 28 March 2027 at 03:00 (UTC+02:00), cancelling costs 200.00.
+        From Monday 29 March 2027 at 02:30 (UTC+02:00), cancelling costs 280.01.
+        Not showing up costs 280.01.
+        """)
+  })
+}
+
+test "a deadline that comes twice begins the first time" with scenarios {
+  in_new_york = "--arrival 2027-11-10T01:30 --zone America/New_York"
+  with_tool(() => {
+    expect run_command("compare 3D1N 3D25P_1D1N {in_new_york} --prices 90+90") == printed("""
+      Arrival is on Wednesday 10 November 2027 at 01:30 (UTC-05:00). All times are the hotel's (America/New_York).
+      The stay costs 180.00.
+
+      Before Sunday 7 November 2027 at 01:30 (UTC-04:00), cancelling is free under both.
+      From Sunday 7 November 2027 at 01:30 (UTC-04:00), cancelling costs 90.00 under the first and 45.00 under the second.
+      From Tuesday 9 November 2027 at 01:30 (UTC-05:00), cancelling costs 90.00 under both.
+      Not showing up costs 90.00 under both.
+
+      The second policy is more generous for this stay.
+      """)
+  })
+}
+
+test "a zone is given once, in place of an offset, and has to show the arrival" with scenarios {
+  command = each("explain --room 3D1N 100", "compare 3D1N 7D1N --prices 100")
+  in_november = "{command} --arrival 2027-11-02T15:00"
+  with_tool(() => {
+    expect run_command("{command} --arrival 2027-03-28T02:30 --zone Europe/Paris")
+      == refused(`can't use the arrival "2027-03-28T02:30": the hotel's clocks skip that time`)
+    expect run_command("{command} --arrival 2027-11-02T15:00+01:00 --zone Europe/Paris")
+      == not_one_time("2027-11-02T15:00+01:00")
+    expect run_command("{command} --arrival 2027-07-10T15:00 --zone EST")
+      == refused(`can't use the zone "EST": write an IANA name with a slash, as in Europe/Paris`)
+    expect run_command("{in_november} --zone Europe/Paris --offset +01:00")
+      == refused("give exactly one of --zone and --offset")
+    expect run_command(in_november) == refused("give exactly one of --zone and --offset")
+    expect run_command("{in_november} --zone Europe/Paris --zone Europe/Paris")
+      == refused("--zone was given twice (see --help)")
+  })
+}
+
 test "several rooms share one timeline" with scenarios {
   rooms = "--room 14D1N_3D50P_NS100P 120+120+130.50 --room 7D25P_3D100P 90+90"
   with_tool(() => {

@@ -1,11 +1,12 @@
+import zone
 import ./arrival
 
 fn dated(arrives: Str, values: Schedule<Int>) -> List<Text> {
-  in_tokyo = arrival.parse(arrives, 540)
+  in_tokyo = arrival.parse(arrives, :fixed(540))
   of(in_tokyo, values).map(((period, value)) => match period {
     :always => "always {value}"
-    :before(end) => "before {end} {value}"
-    :from(start) => "from {start} {value}"
+    :before(end) => "before {zone.format("%FT%T", end.shown)} {value}"
+    :from(start) => "from {zone.format("%FT%T", start.shown)} {value}"
   })
 }
 

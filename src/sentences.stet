@@ -1,7 +1,8 @@
 // Puts deadlines and charges into plain sentences.
-import zone { LocalTime }
+import zone { OffsetSeconds }
 import ./arrival { Arrival }
 import ./comparison { Comparison, Verdict }
+import ./hotel_clock { HotelClock, Reading }
 import ./money { Amount }
 import ./periods { Period }
 import ./timeline { Timeline }
@@ -20,9 +21,10 @@ pub fn explain(arrival: Arrival, charges: Timeline) -> List<Text> {
   claim if succeeds and periods.of(arrival, charges.cancellation) returns dated {
     every now: Moment {
       every index in 0..dated.size {
-        if periods.applies(dated, index, arrival, now) {
+        if periods.applies(dated, index, now) {
           charge = charges.cost(:cancellation(arrival.notice(now)))
-          result[3 + index] == "{when(dated[index].0)}, cancelling {cost(charge, charges.price)}."
+          result[3 + index]
+            == "{when(dated[index].0, arrival.clock)}, cancelling {cost(charge, charges.price)}."
         }
       }
     }
@@ -30,7 +32,7 @@ pub fn explain(arrival: Arrival, charges: Timeline) -> List<Text> {
 
   var lines = introduction(arrival, charges.price)
   for (period, charge) in periods.of(arrival, charges.cancellation) {
-    lines.push("{when(period)}, cancelling {cost(charge, charges.price)}.")
+    lines.push("{when(period, arrival.clock)}, cancelling {cost(charge, charges.price)}.")
   }
 
   lines.push("Not showing up {cost(charges.no_show, charges.price)}.")
@@ -60,9 +62,10 @@ pub fn compare(arrival: Arrival, compared: Comparison) -> List<Text> {
   claim if succeeds and periods.of(arrival, compared.cancellation) returns dated {
     every now: Moment {
       every index in 0..dated.size {
-        if periods.applies(dated, index, arrival, now) {
+        if periods.applies(dated, index, now) {
           charges = compared.cancellation.at(arrival.notice(now))
-          result[3 + index] == "{when(dated[index].0)}, cancelling {both_costs(charges)}."
+          result[3 + index]
+            == "{when(dated[index].0, arrival.clock)}, cancelling {both_costs(charges)}."
         }
       }
     }
@@ -70,7 +73,7 @@ pub fn compare(arrival: Arrival, compared: Comparison) -> List<Text> {
 
   var lines = introduction(arrival, compared.price)
   for (period, charges) in periods.of(arrival, compared.cancellation) {
-    lines.push("{when(period)}, cancelling {both_costs(charges)}.")
+    lines.push("{when(period, arrival.clock)}, cancelling {both_costs(charges)}.")
   }
 
   lines.push("Not showing up {both_costs(compared.no_show)}.")
@@ -98,24 +101,41 @@ table conclusion(verdict: Verdict) -> Str {
 }
 
 fn introduction(arrival: Arrival, price: Amount) -> List<Text> {
-  sign = if arrival.offset < 0 { "-" } else { "+" }
-  minutes = arrival.offset.abs()
-  offset = "{sign}{(minutes / 60).zero_pad(2)}:{(minutes % 60).zero_pad(2)}"
+  arrives = date_and_time(arrival.reading(), arrival.clock)
   [
-    "Arrival is on {date_and_time(arrival.local)}. All times are the hotel's (UTC{offset}).",
+    "Arrival is on {arrives}. All times are the hotel's ({clock_name(arrival.clock)}).",
     "The stay costs {price}.",
     "",
   ]
 }
 
-fn when(period: Period) -> Text {
-  match period {
-    :always => "At any time"
-    :before(end) => "Before {date_and_time(end)}"
-    :from(start) => "From {date_and_time(start)}"
+fn clock_name(clock: HotelClock) -> Text {
+  match clock {
+    :fixed(minutes) => from_utc(minutes * 60)
+    :zoned(name, _) => name
   }
 }
 
-fn date_and_time(local: LocalTime) -> Text {
-  zone.format("%A %-d %B %Y at %H:%M", local.date.at(local.time))
+fn when(period: Period, clock: HotelClock) -> Text {
+  match period {
+    :always => "At any time"
+    :before(end) => "Before {date_and_time(end, clock)}"
+    :from(start) => "From {date_and_time(start, clock)}"
+  }
+}
+
+// A time only has seconds if a clock jumped to it, as Monrovia's did to 00:44:30.
+fn date_and_time(reading: Reading, clock: HotelClock) -> Text {
+  shown = zone.format("%A %-d %B %Y at %H:%M", reading.shown) + any_seconds(reading.shown.seconds())
+  if clock is :fixed(_) { shown } else { "{shown} ({from_utc(reading.offset)})" }
+}
+
+fn from_utc(offset: OffsetSeconds) -> Text {
+  sign = if offset < 0 { "-" } else { "+" }
+  minutes = offset.abs() / 60
+  "UTC{sign}{(minutes / 60).zero_pad(2)}:{(minutes % 60).zero_pad(2)}{any_seconds(offset.abs())}"
+}
+
+fn any_seconds(seconds: Int) -> Text {
+  if seconds % 60 == 0 { "" } else { ":{seconds.floor_mod(60).zero_pad(2)}" }
 }

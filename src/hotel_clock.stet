@@ -1,0 +1,76 @@
+// The hotel's clock, which may jump forward or back.
+import time
+import tzdata
+import zone { OffsetSeconds, Zone }
+
+pub type HotelClock = fixed(time.Offset) | zoned(name: Text, rules: Zone)
+
+// What a clock shows, and how far ahead of UTC it is. `shown` is when UTC shows the same.
+pub data Reading { shown: Moment, offset: OffsetSeconds }
+
+// The moment that a traveler gets by converting the time with its offset.
+pub fn Reading.moment(self) -> Moment { @shown - @offset * 1s }
+
+// Reads an offset from UTC, such as +09:00, -0330 or Z.
+pub fn parse_offset(text: Str) -> time.Offset? {
+  claim every minutes: time.Offset {
+    (result == minutes) == (zone.parse("%z", text)?.offset == minutes * 60)
+  }
+
+  seconds = try (try zone.parse("%z", text)).offset
+  if seconds % 60 != 0 { return none }
+  time.Offset.of(seconds / 60)
+}
+
+// Finds a zone by its IANA name, such as Europe/Paris.
+pub fn in_zone(name: Str) -> HotelClock? {
+  // A name such as EST looks like a place's zone, but has no summer time.
+  if not name.has('/') { return none }
+  :zoned(name, try tzdata.load(name))
+}
+
+pub fn HotelClock.offset_at(self, now: Moment) -> OffsetSeconds {
+  match self {
+    :fixed(minutes) => minutes * 60
+    :zoned(_, rules) => rules.offset_at(now).seconds
+  }
+}
+
+fn HotelClock.next_change(self, after: Moment) -> Moment? {
+  match self {
+    :fixed(_) => none
+    :zoned(_, rules) => rules.next_change(after)
+  }
+}
+
+// Whether the clock shows `target` or later at the moment `now`.
+pub spec fn HotelClock.is_at_or_past(self, target: Moment, now: Moment) -> Bool {
+  now.micros() + 1_000_000 * @offset_at(now) >= target.micros()
+}
+
+// Whether it has done so by then, even if it has gone back since.
+pub spec fn HotelClock.has_reached(self, target: Moment, now: Moment) -> Bool {
+  any earlier: Moment { earlier <= now and @is_at_or_past(target, earlier) }
+}
+
+// No OffsetSeconds is larger.
+const max_offset = 611_999s
+
+// The clock's reading at the first moment when it shows `target` or later.
+pub fn HotelClock.first_reading(self, target: Moment) -> Reading {
+  claim result.offset == @offset_at(result.moment())
+  claim result.shown >= target
+  claim every now: Moment { @has_reached(target, now) == (now >= result.moment()) }
+
+  // Between two changes the clock runs evenly, so try each such stretch in turn.
+  var start = target - max_offset
+  loop {
+    offset = @offset_at(start)
+    reached = max(start, target - offset * 1s)
+    if @next_change(start) is some(change) and change <= reached {
+      start = change
+    } else {
+      return Reading { shown: reached + offset * 1s, offset }
+    }
+  }
+}
