@@ -151,6 +151,31 @@ test "a deadline that comes twice begins the first time" with scenarios {
   })
 }
 
+// Samoa skipped 30 December 2011, so that 2D and 1D are the same moment.
+const in_apia = "--arrival 2012-01-01T00:00 --zone Pacific/Apia"
+
+test "a charge that's replaced as it begins isn't printed" with scenarios {
+  with_tool(() => {
+    expect run_command("explain {in_apia} --room 2D100P_1D1N 100+100") == printed("""
+      Arrival is on Sunday 1 January 2012 at 00:00 (UTC+14:00). All times are the hotel's (Pacific/Apia).
+      The stay costs 200.00.
+
+      Before Saturday 31 December 2011 at 00:00 (UTC+14:00), cancelling is free.
+      From Saturday 31 December 2011 at 00:00 (UTC+14:00), cancelling costs 100.00.
+      Not showing up costs 100.00.
+      """)
+    expect run_command("explain {in_apia} --room 2D100P_1D0P 100+100").stdout
+      .ends_with("\n\nAt any time, cancelling is free.\nNot showing up is free.\n")
+  })
+}
+
+test "a charge that's replaced as it begins doesn't decide a comparison" with scenarios {
+  with_tool(() => {
+    expect run_command("compare 2D1N 1D1N {in_apia} --prices 100+100").stdout
+      .ends_with("\n\nThe two policies always cost the same for this stay.\n")
+  })
+}
+
 test "a zone is given once, in place of an offset, and has to show the arrival" with scenarios {
   command = each("explain --room 3D1N 100", "compare 3D1N 7D1N --prices 100")
   in_november = "{command} --arrival 2027-11-02T15:00"

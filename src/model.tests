@@ -160,8 +160,18 @@ pub fn report(
   if arrival.refusal() is some(message) { fail Refusal { message } }
   arrives = arrival.shown(0) else panic("an arrival is in the years 0 to 9999")
   var opening = "At any time", changes = ""
+  var so_far = describe(:cancel(furthest_deadline + 1))
   for day in deadlines(codes) {
-    if describe(:cancel(day)) == describe(:cancel(day + 1)) { continue }
+    // Nobody can cancel between two deadlines that are the same moment.
+    if day > 0
+        and deadlines(codes).has(Day(day - 1))
+        and arrival.shown(day) is some(start)
+        and arrival.shown(day - 1) == start {
+      continue
+    }
+
+    if describe(:cancel(day)) == so_far { continue }
+    so_far = describe(:cancel(day))
     date = arrival.shown(day)
       else fail Refusal { message: "the deadline {day}D is before the year 0" }
     if changes.is_empty() { opening = "Before {date}" }

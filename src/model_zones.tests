@@ -43,13 +43,16 @@ fn changes(year: Year) -> List<Change> {
     change("Africa/Monrovia", on(1972, 1, 7), 0, -2670, 0),
     change("Europe/Paris", on(1911, 3, 11), 0, 561, 0),
     change("America/Juneau", on(1867, 10, 19), 56_012, 54_139, -32_261),
+
+    // Over a whole day.
+    change("Pacific/Apia", on(2011, 12, 30), 0, -10 * hour, 14 * hour),
   ]
 }
 
-// Most times of day are far from a change, so those near it have a case of their own.
+// Most times of day are far from a change, so those at it or near it have their own cases.
 type Tens = Int where -7 <= it <= 7
 type Nudge = Int where -1 <= it <= 1
-type TimeOfDay = near_the_change(Tens, Nudge) | at_minute(Minute)
+type TimeOfDay = at_the_change | near_the_change(Tens, Nudge) | at_minute(Minute)
 type DaysAfter = Int where -1 <= it <= 6
 
 // This is drawn once, and tried at each change.
@@ -62,6 +65,7 @@ pub fn Timing.arrivals(self) -> List<Arrival> { changes(@year).map(near => @arri
 
 fn Timing.arrival(self, near: Change) -> Arrival {
   minute = match @time {
+    :at_the_change => near.at / 60
     :near_the_change(tens, nudge) => near.at / 60 + 10 * tens + nudge
     :at_minute(any_minute) => Int(any_minute)
   }
