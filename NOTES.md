@@ -22,6 +22,7 @@ None.
 - Merged rooms share one arrival and one hotel. Each has its own code, prices and number of nights.
 - Cancelling exactly at a deadline already costs the new charge.
 - `7D` is seven calendar days on the hotel's clock, even if that isn't 168 hours. A term that has begun stays in force when the clock goes back.
+- If a clock skips a whole day, two deadlines can be the same moment. The earlier term then never applies, so it isn't printed and doesn't count in a comparison.
 - A zone's offset is printed with seconds only if it has any. So is a time, which only has them if the clock jumped to it, as Monrovia's did to 00:44:30 on 7 January 1972.
 - Any name with a slash that IANA has is accepted, including old ones such as `US/Eastern` and fixed ones such as `Etc/GMT+5`. It's printed as it was typed.
 - An arrival needs a date with dashes and a time of day to the minute, with a colon. Seconds other than `00` are refused. So is any offset or zone of its own, even `Z` or the hotel's.

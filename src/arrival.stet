@@ -2,7 +2,7 @@
 import time
 import zone { LocalTime }
 import ./hotel_clock { HotelClock, Reading }
-import ./schedule { Days, is_reached, max_days }
+import ./schedule { Days, Schedule, is_reached, max_days }
 
 pub type Arrival { pub readonly local: LocalTime, pub readonly clock: HotelClock }
   // An arrival is typed to the minute.
@@ -125,4 +125,35 @@ pub fn Arrival.deadline(self, days: Days) -> Reading {
   claim result.offset == @clock.offset_at(result.moment())
 
   @clock.first_reading(as_in_utc(@local) - 24h * days)
+}
+
+// Leaves out each step that's replaced as it begins. That takes a clock that skips a whole day, as
+// Samoa's did in 2011, so that two deadlines are the same moment.
+pub fn Arrival.in_force<T: Equal + Plain>(self, values: Schedule<T>) -> Schedule<T> {
+  claim every now: Moment { result.at(@notice(now)) == values.at(@notice(now)) }
+  claim every i in 0..result.steps.size {
+    every j in i + 1..result.steps.size {
+      @deadline(result.steps[i].days).moment() < @deadline(result.steps[j].days).moment()
+    }
+  }
+
+  var kept = schedule.constant(values.initial)
+  for at, step in values.steps {
+    is_replaced = values.steps.get(at + 1) is some(next)
+      and @deadline(next.days).moment() == @deadline(step.days).moment()
+    if not is_replaced { kept.set_from(step.days, step.value) }
+  }
+
+  kept
+}
+
+// Whether the value passes the test at some moment on the hotel's clock.
+pub fn Arrival.is_ever<T: Equal + Plain>(
+  self,
+  values: Schedule<T>,
+  passes: pure fn(T) -> Bool,
+) -> Bool {
+  claim result == any now: Moment { passes(values.at(@notice(now))) }
+
+  @in_force(values).is_ever(passes)
 }

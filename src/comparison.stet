@@ -1,6 +1,7 @@
 // Compares two policies for the same stay.
+import ./arrival { Arrival }
 import ./money { Amount }
-import ./policy { Occasion, Policy }
+import ./policy { Policy }
 import ./schedule { Schedule }
 import ./stay { Stay }
 import ./timeline { Room, Timeline }
@@ -15,25 +16,32 @@ pub data Comparison {
   no_show: (Amount, Amount),
 }
 
-spec fn never_costs_more(a: Policy, b: Policy, stay: Stay) -> Bool {
-  every occasion: Occasion {
-    stay.charge(a.penalty(occasion)) <= stay.charge(b.penalty(occasion))
+spec fn cancelling(policy: Policy, stay: Stay, arrival: Arrival, now: Moment) -> Amount {
+  stay.charge(policy.cancellation.at(arrival.notice(now)))
+}
+
+spec fn never_costs_more(a: Policy, b: Policy, stay: Stay, arrival: Arrival) -> Bool {
+  stay.charge(a.no_show) <= stay.charge(b.no_show) and every now: Moment {
+    cancelling(a, stay, arrival, now) <= cancelling(b, stay, arrival, now)
   }
 }
 
-spec fn sometimes_costs_less(a: Policy, b: Policy, stay: Stay) -> Bool {
-  any occasion: Occasion {
-    stay.charge(a.penalty(occasion)) < stay.charge(b.penalty(occasion))
+spec fn sometimes_costs_less(a: Policy, b: Policy, stay: Stay, arrival: Arrival) -> Bool {
+  stay.charge(a.no_show) < stay.charge(b.no_show) or any now: Moment {
+    cancelling(a, stay, arrival, now) < cancelling(b, stay, arrival, now)
   }
 }
 
-pub fn compare(first: Policy, second: Policy, stay: Stay) -> Comparison {
+pub fn compare(first: Policy, second: Policy, stay: Stay, arrival: Arrival) -> Comparison {
   claim (result.verdict == :first_more_generous)
-    == (never_costs_more(first, second, stay) and sometimes_costs_less(first, second, stay))
+    == (never_costs_more(first, second, stay, arrival)
+      and sometimes_costs_less(first, second, stay, arrival))
   claim (result.verdict == :second_more_generous)
-    == (never_costs_more(second, first, stay) and sometimes_costs_less(second, first, stay))
+    == (never_costs_more(second, first, stay, arrival)
+      and sometimes_costs_less(second, first, stay, arrival))
   claim (result.verdict == :same)
-    == (never_costs_more(first, second, stay) and never_costs_more(second, first, stay))
+    == (never_costs_more(first, second, stay, arrival)
+      and never_costs_more(second, first, stay, arrival))
   claim every notice: Duration {
     result.cancellation.at(notice)
       == (stay.charge(first.cancellation.at(notice)), stay.charge(second.cancellation.at(notice)))
@@ -46,8 +54,8 @@ pub fn compare(first: Policy, second: Policy, stay: Stay) -> Comparison {
   under_second = Room { policy: second, stay }.timeline()
   Comparison {
     verdict: verdict(
-      is_ever_cheaper(under_first, under_second),
-      is_ever_cheaper(under_second, under_first),
+      is_ever_cheaper(under_first, under_second, arrival),
+      is_ever_cheaper(under_second, under_first, arrival),
     ),
     price: stay.price,
     cancellation: under_first.cancellation.zip(under_second.cancellation),
@@ -55,17 +63,14 @@ pub fn compare(first: Policy, second: Policy, stay: Stay) -> Comparison {
   }
 }
 
-fn is_ever_cheaper(a: Timeline, b: Timeline) -> Bool {
-  claim result == any occasion: Occasion { a.cost(occasion) < b.cost(occasion) }
-
-  prove a.cost(:no_show) == a.no_show and b.cost(:no_show) == b.no_show
-  prove every notice: Duration {
-    a.cost(:cancellation(notice)) == a.cancellation.at(notice)
-      and b.cost(:cancellation(notice)) == b.cancellation.at(notice)
-  }
+fn is_ever_cheaper(a: Timeline, b: Timeline, arrival: Arrival) -> Bool {
+  claim result
+    == (a.no_show < b.no_show or any now: Moment {
+      a.cancellation.at(arrival.notice(now)) < b.cancellation.at(arrival.notice(now))
+    })
 
   a.no_show < b.no_show
-    or a.cancellation.zip(b.cancellation).is_ever(((ours, theirs)) => ours < theirs)
+    or arrival.is_ever(a.cancellation.zip(b.cancellation), ((ours, theirs)) => ours < theirs)
 }
 
 table verdict(first_is_ever_cheaper: Bool, second_is_ever_cheaper: Bool) -> Verdict {

@@ -1,8 +1,10 @@
+import ./arrival
 import ./code
 
 fn judge(first: Str, second: Str, nights: [Amount]) -> Verdict {
   stay = Stay.of(nights) else panic("the prices are small")
-  compare(code.parse(first), code.parse(second), stay).verdict
+  in_tokyo = arrival.parse("2027-03-10T15:00", :fixed(540))
+  compare(code.parse(first), code.parse(second), stay, in_tokyo).verdict
 }
 
 test "a later deadline or a lower charge is more generous" {

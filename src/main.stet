@@ -109,11 +109,10 @@ fn explain(options: Explain) -> List<Text> {
 }
 
 fn compare(first: Str, second: Str, options: Compare) -> List<Text> {
-  compared = comparison.compare(read_policy(first), read_policy(second), read_stay(options.prices))
-  sentences.compare(
-    read_arrival(options.arrival, read_clock(options.zone, options.offset)),
-    compared,
-  )
+  policies = (read_policy(first), read_policy(second))
+  stay = read_stay(options.prices)
+  arrives = read_arrival(options.arrival, read_clock(options.zone, options.offset))
+  sentences.compare(arrives, comparison.compare(policies.0, policies.1, stay, arrives))
 }
 
 fn run(command: Command) -> List<Text> uses nothing {

@@ -48,15 +48,19 @@ pub fn of<T: Equal + Plain>(arrival: Arrival, values: Schedule<T>) -> List<(Peri
     }
   }
 
-  first = values.steps.first() else return [(:always, values.initial)]
-  if not arrival.has_date(first.days) { fail OffCalendar { days: first.days } }
+  if values.steps.first() is some(furthest) and not arrival.has_date(furthest.days) {
+    fail OffCalendar { days: furthest.days }
+  }
 
-  var periods: List<(Period, T)> = [(:before(arrival.deadline(first.days)), values.initial)]
-  for at, step in values.steps {
+  in_force = arrival.in_force(values)
+  first = in_force.steps.first() else return [(:always, in_force.initial)]
+  var periods: List<(Period, T)> = [(:before(arrival.deadline(first.days)), in_force.initial)]
+  for at, step in in_force.steps {
     invariant periods.size == at + 1
-    invariant periods[0] == (Period.before(arrival.deadline(first.days)), values.initial)
+    invariant periods[0] == (Period.before(arrival.deadline(first.days)), in_force.initial)
     invariant every i in 0..at {
-      periods[i + 1] == (Period.from(arrival.deadline(values.steps[i].days)), values.steps[i].value)
+      periods[i + 1]
+        == (Period.from(arrival.deadline(in_force.steps[i].days)), in_force.steps[i].value)
     }
 
     periods.push((:from(arrival.deadline(step.days)), step.value))
@@ -64,11 +68,11 @@ pub fn of<T: Equal + Plain>(arrival: Arrival, values: Schedule<T>) -> List<(Peri
 
   prove every now: Moment {
     every index in 0..periods.size {
-      if applies(periods, index, now) { periods[index].1 == values.at(arrival.notice(now)) }
+      if applies(periods, index, now) { periods[index].1 == in_force.at(arrival.notice(now)) }
     }
   } by {
-    schedule.lasts_until_next_step(values, arrival.notice(now))
-    prove every i, step in values.steps {
+    schedule.lasts_until_next_step(in_force, arrival.notice(now))
+    prove every i, step in in_force.steps {
       periods[i + 1].0 is :from(start)
         and (now >= start.moment()) == schedule.is_reached(step.days, arrival.notice(now))
     }
