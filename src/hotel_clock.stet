@@ -58,6 +58,9 @@ const max_offset = 611_999s
 
 // The clock's reading at the first moment when it shows `target` or later.
 pub fn HotelClock.first_reading(self, target: Moment) -> Reading {
+  // A Moment's arithmetic stops 18,000 years from 1970. No deadline is even 12,000 years from it.
+  proved require target.seconds().abs() <= 12_000 * 366 * 86_400
+  claim terminates
   claim result.offset == @offset_at(result.moment())
   claim result.shown >= target
   claim every now: Moment { @has_reached(target, now) == (now >= result.moment()) }
@@ -65,6 +68,12 @@ pub fn HotelClock.first_reading(self, target: Moment) -> Reading {
   // Between two changes the clock runs evenly, so try each such stretch in turn.
   var start = target - max_offset
   loop {
+    decreases target.micros() + max_offset.micros() - start.micros()
+    invariant target - max_offset <= start <= target + max_offset
+    invariant every earlier: Moment {
+      if earlier < start { not @is_at_or_past(target, earlier) }
+    }
+
     offset = @offset_at(start)
     reached = max(start, target - offset * 1s)
     if @next_change(start) is some(change) and change <= reached {

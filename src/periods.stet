@@ -48,6 +48,15 @@ pub fn of<T: Equal + Plain>(arrival: Arrival, values: Schedule<T>) -> List<(Peri
     }
   }
 
+  // Each date is what the hotel's clock shows, with the offset that's in force at that moment.
+  claim if succeeds {
+    every period in result {
+      if period.0 is :before(reading) | :from(reading) {
+        reading.offset == arrival.clock.offset_at(reading.moment())
+      }
+    }
+  }
+
   if values.steps.first() is some(furthest) and not arrival.has_date(furthest.days) {
     fail OffCalendar { days: furthest.days }
   }
@@ -76,6 +85,13 @@ pub fn of<T: Equal + Plain>(arrival: Arrival, values: Schedule<T>) -> List<(Peri
       periods[i + 1].0 is :from(start)
         and (now >= start.moment()) == schedule.is_reached(step.days, arrival.notice(now))
     }
+  }
+
+  prove every now: Moment {
+    any index in 0..periods.size { applies(periods, index, now) }
+  } by {
+    spec latest = in_force.steps.find_last_where(step => arrival.begins(step.days) <= now)
+    prove applies(periods, if latest is some(at) { at + 1 } else { 0 }, now)
   }
 
   periods
