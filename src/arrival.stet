@@ -196,8 +196,6 @@ proof fn lasts_until_next_deadline<T: Equal + Plain>(arrival: Arrival, values: S
         values.at(arrival.notice(now)) == step.value
       }
     }
-  } by {
-    schedule.lasts_until_next_step(values, arrival.notice(now))
   }
 }
 

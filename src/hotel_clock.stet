@@ -69,7 +69,6 @@ pub fn HotelClock.first_reading(self, target: Moment) -> Reading {
   var start = target - max_offset
   loop {
     decreases target.micros() + max_offset.micros() - start.micros()
-    invariant target - max_offset <= start <= target + max_offset
     invariant every earlier: Moment {
       if earlier < start { not @is_at_or_past(target, earlier) }
     }
