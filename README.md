@@ -90,20 +90,23 @@ On bad input, each command prints only a message on standard error, and exits wi
 - A policy is judged more generous exactly when it never costs more and sometimes costs less, counting a no-show. Two are judged the same exactly when they always cost the same.
 
 **Deadlines**
-- The arrival is the date and time that you typed, and one with an offset of its own is refused. Deadlines are counted from that moment, and a term begins just when the hotel's clock shows its deadline. This starts from the date, time and offsets as the `zone` library has read them, and takes the hotel's clock to keep the one offset that you gave, with no daylight saving.
+- The arrival is the date and time that you typed, and one with an offset of its own is refused. So is one that the hotel's clock skips.
+- A term begins at the first moment when the hotel's clock shows its deadline or later. The time and offset that are chosen for its sentence name that very moment, and that offset is the one in force then.
+- These start from the date and time as the `zone` library has read them, and from the offsets that it gives for the zone. They hold whatever the zone's rules are. With `--offset`, they take the hotel's clock to keep that one offset.
 
 **Sentences**
 - The right date and charge are chosen for each sentence. Whenever you cancel, the dates lead you to a sentence, which is given the charge for that moment. The dates are in order, and the charge changes at each one.
 - The no-show's sentence is given the no-show's charge, and nothing is called free unless it is.
-- That a sentence then prints the date and the amount that it was given is only tested.
+- That a sentence then prints the date, the offset and the amount that it was given is only tested.
 
 **Crashes**
 - No input makes the program panic, by overflow or in any other way. That leaves out running out of memory, and output that can't be written.
 
 ## What's only tested
-- Reading the text of an arrival or an offset, and refusing an arrival that isn't written to the minute.
+- Reading the text of an arrival or an offset, and refusing an arrival that isn't written to the minute or that's followed by a second time or a zone's name.
+- Finding a zone by its name, and refusing a name without a slash. The zones' rules are IANA's, and are only tested for a few places.
 - The wording: the dates, offsets and amounts as they're printed, "Before" and "From", "the full price", which of two charges is called the first, the sentence for each verdict, and the messages for bad input.
-- The command line: splitting the prices at `+`, passing each code and its prices to the proved parts, and printing the lines.
+- The command line: needing exactly one of `--zone` and `--offset`, splitting the prices at `+`, passing each code and its prices to the proved parts, and printing the lines.
 - That a normal form is in capitals, has no leading zeros and ends with `NS`.
 
-Besides examples, the tests run all three commands on generated input, against a model that shares no code with the program and has its own calendar. Codes are typed in any order and case, with repeats and leading zeros. Arrivals are in the years 0 to 9999, with any offset for the hotel, and deadlines are up to 10,000 years out. The model gives the whole output of `explain` and `compare`, and prices what `normalize` prints beside the code that was typed. Its stays have at most four nights, each under 656.00, so larger ones are only tested by examples and by test/large.sh.
+Besides examples, the tests run all three commands on generated input, against a model that shares no code with the program and has its own calendar. Codes are typed in any order and case, with repeats and leading zeros. Arrivals are in the years 0 to 9999, with any offset for the hotel, and deadlines are up to 10,000 years out. With `--zone`, arrivals are within a week of twelve changes of the clocks, whose rules the model has written out, and which include jumps of half an hour and of a whole day. The model gives the whole output of `explain` and `compare`, and prices what `normalize` prints beside the code that was typed. Its stays have at most four nights, each under 656.00, so larger ones are only tested by examples and by test/large.sh.

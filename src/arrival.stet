@@ -84,6 +84,7 @@ fn goes_on_after_the_time(text: Str) -> Bool {
   after_the_hour.bytes.any(byte => byte is not '0'..='9' | ':' | '.' | ',')
 }
 
+// The moment at which UTC shows this time, which is how a clock's readings are kept.
 fn as_in_utc(local: LocalTime) -> Moment { local.date.at(local.time) }
 
 // What the hotel's clock shows at the arrival. If it shows that twice, this is the first time.
@@ -127,6 +128,7 @@ pub fn Arrival.deadline(self, days: Days) -> Reading {
   @clock.first_reading(as_in_utc(@local) - 24h * days)
 }
 
+// The moment at which a term begins.
 pub fn Arrival.begins(self, days: Days) -> Moment { @deadline(days).moment() }
 
 // Leaves out each step that's replaced as it begins. That takes a clock that skips a whole day, as
