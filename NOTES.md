@@ -6,20 +6,22 @@ None.
 ## Rules that must always hold
 1. I'm told what the code says for the moment at which I cancel, exact to the cent.
 2. I'm never charged more than the price of my stay, or less than nothing.
-3. My deadlines are counted and shown on the hotel's clock, wherever I am.
+3. My deadlines are counted and shown on the hotel's clock, wherever I am. `trip` shows them on my clock as well.
 4. The timeline for several rooms is, at every moment, the sum of what each room would cost me.
 5. Normalizing a code never changes what I'd pay.
 6. A policy is called more generous only if it never costs me more, even for a no-show, and sometimes costs me less.
 7. The arrival that I'm shown is the time that I typed, or I'm refused.
 8. With a zone, each printed time and its offset name the very moment at which that charge begins at the hotel.
+9. In a trip, at every moment, each open booking costs what `explain` says, and the total is their sum, in the timeline and in a quote.
+10. My time and the hotel's beneath it name the same moment. My clock never changes a charge, or when it begins.
 
 ## Other rules
 - A later term replaces an earlier one, even if it costs less. On a one-night stay, `14D1N_3D50P` asks for the whole price from 14 days out, and for half from 3 days.
 - A deadline falls at the arrival's time of day, so `3D` before 10 March at 15:00 is 7 March at 15:00.
 - With no `NS` term, a no-show costs what the last term does.
-- The last term has no end, and a no-show is priced separately. So `NS100P` prints "At any time, cancelling is free", and a `0D` term can decide a comparison by moments after the arrival.
+- In `explain` and `compare`, the last term has no end, and a no-show is priced separately. So `NS100P` prints "At any time, cancelling is free", and a `0D` term can decide a comparison by moments after the arrival.
 - `2N` is the first two nights, even if their prices differ.
-- Merged rooms share one arrival and one hotel. Each has its own code, prices and number of nights.
+- The rooms of one `explain`, or of one booking in a trip, share one arrival and one hotel. Each has its own code, prices and number of nights.
 - Cancelling exactly at a deadline already costs the new charge.
 - `7D` is seven calendar days on the hotel's clock, even if that isn't 168 hours. A term that has begun stays in force when the clock goes back.
 - If a clock skips a whole day, two deadlines can be the same moment. The earlier term then never applies, so it isn't printed and doesn't count in a comparison.
@@ -37,3 +39,13 @@ None.
 - A deadline that would be printed before the year 0 is refused, as is any that's further out than 10,000 years, and a total above 92,233,720,368,547,758.07.
 - Only `--room` may be repeated. Any other option is refused if it's given twice.
 - `compare` exits with 0 whatever its verdict is.
+- In `trip`, a booking closes at the first moment when its hotel's clock is past the arrival's date, and leaves the total. It stays closed if the clock then goes back.
+- The arrival's date is the one that's printed, so a booking for `2027-11-02T24:00` is open through 3 November.
+- A trip has one `From` line for each moment at which a booking closes or changes its charge, even if the total stays the same.
+- Once any booking has closed, a total says "the rest" and never "the full price", even if that booking was free. A charge of 0.00 is always called free.
+- Every booking keeps its arrival and no-show lines in a quote, even if it has closed.
+- A trip's file is UTF-8, or it can't be read. Tabs and no-break spaces count as spaces.
+- A line is a comment only if its very first character is `#`. An indented one is read as a room, so that a name such as `#1 Hotel` can be given.
+- Lines are rooms of one booking if their names match letter for letter, so `Paris` and `paris` are two. If they differ in arrival, zone or offset, the later line is the bad one.
+- A typed `--at` is refused if my clock skips it or shows it twice. `--at now` is the current minute, and works in a repeated hour too.
+- `trip` refuses a time outside the years 0 to 9999 only if it would print it, on either clock. So a quote can be given after a deadline that's before the year 0.
