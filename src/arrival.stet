@@ -1,10 +1,10 @@
 // The arrival and its deadlines, on the hotel's clock.
 import time
 import zone { LocalTime }
-import ./hotel_clock { HotelClock, Reading }
 import ./schedule { Days, Schedule, Step, is_reached, max_days }
+import ./wall_clock { WallClock, Reading }
 
-pub type Arrival { pub readonly local: LocalTime, pub readonly clock: HotelClock }
+pub type Arrival { pub readonly local: LocalTime, pub readonly clock: WallClock }
   // An arrival is typed to the minute.
   claim @local.time.second == 0 and @local.time.ms == 0
 
@@ -20,7 +20,7 @@ spec fn is_in_usual_form(text: [u8]) -> Bool {
 pub type Refusal = unreadable | not_one_time | skipped
 
 // Reads a date and a time to the minute on the hotel's clock, such as 2027-03-10T15:00.
-pub fn parse(text: Str, take clock: HotelClock) -> Arrival {
+pub fn parse(text: Str, take clock: WallClock) -> Arrival {
   // The arrival is shown with the date and time that were typed, on the clock that was given.
   claim if succeeds {
     zone.parse_iso8601(text) is some(written)

@@ -11,7 +11,7 @@ fn deadline(text: Str, days: Days) -> Text? {
 }
 
 fn in_paris(text: Str) -> Arrival {
-  parse(text, hotel_clock.in_zone("Europe/Paris") else panic("Paris has a zone"))
+  parse(text, wall_clock.in_zone("Europe/Paris") else panic("Paris has a zone"))
 }
 
 test "an arrival is in the hotel's time" {

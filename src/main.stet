@@ -7,13 +7,13 @@ import system
 import ./arrival { Arrival }
 import ./code
 import ./comparison
-import ./hotel_clock { HotelClock }
 import ./money
 import ./periods
 import ./policy { Policy }
 import ./sentences
 import ./stay { Stay }
 import ./timeline { Room }
+import ./wall_clock { WallClock }
 
 // Reads hotel cancellation codes, such as 14D1N_3D50P_NS100P.
 type Command =
@@ -71,19 +71,19 @@ fn read_stay(text: Str) -> Stay {
   Stay.of(nights) else fail BadInput { message: "the prices are too large to add up" }
 }
 
-fn read_clock(zone_name: Text?, offset_text: Text?) -> HotelClock {
+fn read_clock(zone_name: Text?, offset_text: Text?) -> WallClock {
   match (zone_name, offset_text) {
-    (some(name), none) => hotel_clock.in_zone(name) else fail BadInput {
+    (some(name), none) => wall_clock.in_zone(name) else fail BadInput {
       message: "can't use the zone \"{name}\": write an IANA name with a slash, as in Europe/Paris",
     }
-    (none, some(text)) => :fixed(hotel_clock.parse_offset(text) else fail BadInput {
+    (none, some(text)) => :fixed(wall_clock.parse_offset(text) else fail BadInput {
       message: "can't read the offset \"{text}\": write it as in +09:00 or -03:30",
     })
     else => fail BadInput { message: "give exactly one of --zone and --offset" }
   }
 }
 
-fn read_arrival(text: Str, take clock: HotelClock) -> Arrival {
+fn read_arrival(text: Str, take clock: WallClock) -> Arrival {
   arrival.parse(text, clock) catch refusal { fail BadInput { message: why_refused(text, refusal) } }
 }
 

@@ -1,7 +1,7 @@
 // Dates a schedule on the hotel's clock.
 import ./arrival { Arrival }
-import ./hotel_clock { Reading }
 import ./schedule { Days, Schedule }
+import ./wall_clock { Reading }
 
 // When a value applies. One that's `from` a date lasts until a later one takes over.
 pub type Period = always | before(Reading) | from(Reading)

@@ -2,10 +2,10 @@
 import zone { OffsetSeconds }
 import ./arrival { Arrival }
 import ./comparison { Comparison, Verdict }
-import ./hotel_clock { HotelClock, Reading }
 import ./money { Amount }
 import ./periods { Period }
 import ./timeline { Timeline }
+import ./wall_clock { WallClock, Reading }
 
 pub fn explain(arrival: Arrival, charges: Timeline) -> List<Text> {
   claim fails == (periods.of(arrival, charges.cancellation) fails)
@@ -109,14 +109,14 @@ fn introduction(arrival: Arrival, price: Amount) -> List<Text> {
   ]
 }
 
-fn clock_name(clock: HotelClock) -> Text {
+fn clock_name(clock: WallClock) -> Text {
   match clock {
     :fixed(minutes) => from_utc(minutes * 60)
     :zoned(name, _) => name
   }
 }
 
-fn when(period: Period, clock: HotelClock) -> Text {
+fn when(period: Period, clock: WallClock) -> Text {
   match period {
     :always => "At any time"
     :before(end) => "Before {date_and_time(end, clock)}"
@@ -125,7 +125,7 @@ fn when(period: Period, clock: HotelClock) -> Text {
 }
 
 // A time only has seconds if a clock jumped to it, as Monrovia's did to 00:44:30.
-fn date_and_time(reading: Reading, clock: HotelClock) -> Text {
+fn date_and_time(reading: Reading, clock: WallClock) -> Text {
   shown = zone.format("%A %-d %B %Y at %H:%M", reading.shown) + any_seconds(reading.shown.seconds())
   if clock is :fixed(_) { shown } else { "{shown} ({from_utc(reading.offset)})" }
 }

@@ -1,9 +1,9 @@
-// The hotel's clock, which may jump forward or back.
+// A hotel's clock or a traveler's, which may jump forward or back.
 import time
 import tzdata
 import zone { OffsetSeconds, Zone }
 
-pub type HotelClock = fixed(time.Offset) | zoned(name: Text, rules: Zone)
+pub type WallClock = fixed(time.Offset) | zoned(name: Text, rules: Zone)
 
 // What a clock shows, and how far ahead of UTC it is. `shown` is when UTC shows the same.
 pub data Reading { shown: Moment, offset: OffsetSeconds }
@@ -23,20 +23,20 @@ pub fn parse_offset(text: Str) -> time.Offset? {
 }
 
 // Finds a zone by its IANA name, such as Europe/Paris.
-pub fn in_zone(name: Str) -> HotelClock? {
+pub fn in_zone(name: Str) -> WallClock? {
   // A name such as EST looks like a place's zone, but has no summer time.
   if not name.has('/') { return none }
   :zoned(name, try tzdata.load(name))
 }
 
-pub fn HotelClock.offset_at(self, now: Moment) -> OffsetSeconds {
+pub fn WallClock.offset_at(self, now: Moment) -> OffsetSeconds {
   match self {
     :fixed(minutes) => minutes * 60
     :zoned(_, rules) => rules.offset_at(now).seconds
   }
 }
 
-fn HotelClock.next_change(self, after: Moment) -> Moment? {
+fn WallClock.next_change(self, after: Moment) -> Moment? {
   match self {
     :fixed(_) => none
     :zoned(_, rules) => rules.next_change(after)
@@ -44,12 +44,12 @@ fn HotelClock.next_change(self, after: Moment) -> Moment? {
 }
 
 // Whether the clock shows `target` or later at the moment `now`.
-pub spec fn HotelClock.is_at_or_past(self, target: Moment, now: Moment) -> Bool {
+pub spec fn WallClock.is_at_or_past(self, target: Moment, now: Moment) -> Bool {
   now.micros() + 1_000_000 * @offset_at(now) >= target.micros()
 }
 
 // Whether it has done so by then, even if it has gone back since.
-pub spec fn HotelClock.has_reached(self, target: Moment, now: Moment) -> Bool {
+pub spec fn WallClock.has_reached(self, target: Moment, now: Moment) -> Bool {
   any earlier: Moment { earlier <= now and @is_at_or_past(target, earlier) }
 }
 
@@ -57,7 +57,7 @@ pub spec fn HotelClock.has_reached(self, target: Moment, now: Moment) -> Bool {
 const max_offset = 611_999s
 
 // The clock's reading at the first moment when it shows `target` or later.
-pub fn HotelClock.first_reading(self, target: Moment) -> Reading {
+pub fn WallClock.first_reading(self, target: Moment) -> Reading {
   // A Moment's arithmetic stops 18,000 years from 1970. No deadline is even 12,000 years from it.
   proved require target.seconds().abs() <= 12_000 * 366 * 86_400
   claim terminates
