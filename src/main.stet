@@ -4,16 +4,12 @@ must not panic
 import cli
 import io
 import system
-import ./arrival { Arrival }
 import ./code
 import ./comparison
-import ./money
+import ./input { BadInput, read_arrival, read_clock, read_policy, read_stay }
 import ./periods
-import ./policy { Policy }
 import ./sentences
-import ./stay { Stay }
 import ./timeline { Room }
-import ./wall_clock { WallClock }
 
 // Reads hotel cancellation codes, such as 14D1N_3D50P_NS100P.
 type Command =
@@ -54,49 +50,6 @@ Compare is cli.Cli {
   prices as "--prices PRICES"
 }
 
-type BadInput { message: Text }
-
-fn read_policy(text: Str) -> Policy {
-  code.parse(text) catch e {
-    fail BadInput { message: "in the code \"{text}\", {e.message()}" }
-  }
-}
-
-// Prices are joined by +, since a comma could be part of a price, as in 1,200 or 99,50.
-fn read_stay(text: Str) -> Stay {
-  nights = text.split('+').map(price => money.parse(price) else fail BadInput {
-    message: "can't read the price \"{price}\": write nightly prices as in 120+120+130.50",
-  })
-
-  Stay.of(nights) else fail BadInput { message: "the prices are too large to add up" }
-}
-
-fn read_clock(zone_name: Text?, offset_text: Text?) -> WallClock {
-  match (zone_name, offset_text) {
-    (some(name), none) => wall_clock.in_zone(name) else fail BadInput {
-      message: "can't use the zone \"{name}\": write an IANA name with a slash, as in Europe/Paris",
-    }
-    (none, some(text)) => :fixed(wall_clock.parse_offset(text) else fail BadInput {
-      message: "can't read the offset \"{text}\": write it as in +09:00 or -03:30",
-    })
-    else => fail BadInput { message: "give exactly one of --zone and --offset" }
-  }
-}
-
-fn read_arrival(text: Str, take clock: WallClock) -> Arrival {
-  arrival.parse(text, clock) catch refusal { fail BadInput { message: why_refused(text, refusal) } }
-}
-
-fn why_refused(text: Str, refusal: arrival.Refusal) -> Text {
-  example = "as in 2027-03-10T15:00"
-  match refusal {
-    :unreadable => "can't read the arrival \"{text}\": write a date and time {example}"
-    :not_one_time => "can't use the arrival \"{text}\": "
-      + "give a single time in the hotel's own time, with no offset or zone, {example}"
-    :skipped => "can't use the arrival \"{text}\": the hotel's clocks skip that time"
-  }
-}
-
 fn explain(options: Explain) -> List<Text> {
   rooms = options.rooms.map(((text, prices)) => Room {
     policy: read_policy(text),
@@ -127,7 +80,7 @@ fn main() -> u8 {
   command = cli.read<Command>("cancellation", reject_repeats: true) catch e { return cli.report(e) }
   lines = run(command) catch e {
     message = match e {
-      BadInput(input) => input.message
+      BadInput(bad) => bad.message
       periods.OffCalendar(deadline) => "the deadline {deadline.days}D is before the year 0"
     }
 

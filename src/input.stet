@@ -1,0 +1,50 @@
+// Reads each thing that a user types, or says what's wrong with it.
+import ./arrival { Arrival }
+import ./code
+import ./money
+import ./policy { Policy }
+import ./stay { Stay }
+import ./wall_clock { WallClock }
+
+pub data BadInput { message: Text }
+
+pub fn read_policy(text: Str) -> Policy {
+  code.parse(text) catch e {
+    fail BadInput { message: "in the code \"{text}\", {e.message()}" }
+  }
+}
+
+// Prices are joined by +, since a comma could be part of a price, as in 1,200 or 99,50.
+pub fn read_stay(text: Str) -> Stay {
+  nights = text.split('+').map(price => money.parse(price) else fail BadInput {
+    message: "can't read the price \"{price}\": write nightly prices as in 120+120+130.50",
+  })
+
+  Stay.of(nights) else fail BadInput { message: "the prices are too large to add up" }
+}
+
+pub fn read_clock(zone_name: Text?, offset_text: Text?) -> WallClock {
+  match (zone_name, offset_text) {
+    (some(name), none) => wall_clock.in_zone(name) else fail BadInput {
+      message: "can't use the zone \"{name}\": write an IANA name with a slash, as in Europe/Paris",
+    }
+    (none, some(text)) => :fixed(wall_clock.parse_offset(text) else fail BadInput {
+      message: "can't read the offset \"{text}\": write it as in +09:00 or -03:30",
+    })
+    else => fail BadInput { message: "give exactly one of --zone and --offset" }
+  }
+}
+
+pub fn read_arrival(text: Str, take clock: WallClock) -> Arrival {
+  arrival.parse(text, clock) catch refusal { fail BadInput { message: why_refused(text, refusal) } }
+}
+
+fn why_refused(text: Str, refusal: arrival.Refusal) -> Text {
+  example = "as in 2027-03-10T15:00"
+  match refusal {
+    :unreadable => "can't read the arrival \"{text}\": write a date and time {example}"
+    :not_one_time => "can't use the arrival \"{text}\": "
+      + "give a single time in the hotel's own time, with no offset or zone, {example}"
+    :skipped => "can't use the arrival \"{text}\": the hotel's clocks skip that time"
+  }
+}
