@@ -131,6 +131,24 @@ pub fn Arrival.deadline(self, days: Days) -> Reading {
 // The moment at which a term begins.
 pub fn Arrival.begins(self, days: Days) -> Moment { @deadline(days).moment() }
 
+// Whether the hotel's clock has been past the arrival's date, even if it has gone back since.
+pub spec fn Arrival.is_past(self, now: Moment) -> Bool {
+  @clock.has_reached(as_in_utc(@local).round_down(24h) + 24h, now)
+}
+
+// What the hotel's clock shows as it passes the arrival's date.
+pub fn Arrival.end_of_day(self) -> Reading {
+  claim every now: Moment { @is_past(now) == (now >= result.moment()) }
+  claim result.offset == @clock.offset_at(result.moment())
+
+  // Nobody is told that it's too late before they've arrived, or before a term has begun.
+  claim @reading().moment() < result.moment()
+  claim every days: Days { @begins(days) < result.moment() }
+
+  midnight = time.TimeOfDay { hour: 0, minute: 0, second: 0, ms: 0 }
+  @clock.first_reading(@local.date.at(midnight) + 24h)
+}
+
 // Leaves out each step that's replaced as it begins. That takes a clock that skips a whole day, as
 // Samoa's did in 2011, so that two deadlines are the same moment.
 pub fn Arrival.in_force<T: Equal + Plain>(self, values: Schedule<T>) -> Schedule<T> {
