@@ -1,0 +1,63 @@
+// Reads a trip's file, which has a line for each room.
+import unicode
+import ./arrival { Arrival }
+import ./booking { Booking }
+import ./input { BadInput }
+import ./timeline { Room }
+import ./trip { Trip }
+import ./wall_clock { WallClock }
+
+// A booking's rooms so far, with the arrival and the zone or offset that its first line gave.
+type Draft { arrival_text: Text, clock_text: Text, arrival: Arrival, rooms: List<Room> = [] }
+
+pub fn parse(text: Str) -> Trip {
+  var drafts = Map<Text, Draft>()
+  for index, line in text.lines() {
+    if line.starts_with("#") or unicode.trim(line).is_empty() { continue }
+    add_room(edit drafts, line) catch bad {
+      fail BadInput { message: "line {index + 1}: {bad.message}" }
+    }
+  }
+
+  if drafts.is_empty() { fail BadInput { message: "the file has no rooms" } }
+
+  too_large = BadInput { message: "the trip's prices are too large to add up" }
+  bookings = drafts.map((name, draft) => Booking {
+    name,
+    arrival: draft.arrival,
+    charges: timeline.merge(draft.rooms) else fail too_large,
+  })
+
+  Trip.of(bookings) else fail too_large
+}
+
+fn add_room(edit drafts: Map<Text, Draft>, line: Str) {
+  fields = line.split(',').map(field => unicode.trim(field))
+  [name, arrival_text, clock_text, code, prices] = fields else fail BadInput {
+    message: "write five fields with commas between: name, arrival, zone or offset, code, prices",
+  }
+
+  if name.is_empty() { fail BadInput { message: "the name is empty" } }
+
+  edit draft = drafts.get_or_insert_by(name, () => Draft {
+    arrival_text,
+    clock_text,
+    arrival: input.read_arrival(arrival_text, read_clock(clock_text)),
+  })
+
+  if draft.arrival_text != arrival_text or draft.clock_text != clock_text {
+    first = "{draft.arrival_text}, {draft.clock_text}"
+    fail BadInput {
+      message: "every room of \"{name}\" needs the same arrival and zone or offset: {first}",
+    }
+  }
+
+  draft.rooms.push(Room { policy: input.read_policy(code), stay: input.read_stay(prices) })
+}
+
+fn read_clock(text: Str) -> WallClock {
+  if wall_clock.parse_offset(text) is some(minutes) { return :fixed(minutes) }
+  wall_clock.in_zone(text) else fail BadInput {
+    message: "can't use the zone or offset \"{text}\": write it as in Europe/Paris or +09:00",
+  }
+}

@@ -1,0 +1,78 @@
+const paris = "Paris, 2027-11-02T15:00, Europe/Paris, 7D1N, 100+100"
+const tokyo = "Tokyo, 2027-11-09T15:00, +09:00, 3D100P, 120+120"
+
+fn booked(text: Str) -> List<Text> {
+  parse(text).bookings.map(booking => "{booking.name} {booking.charges.price}")
+}
+
+fn refusal(text: Str) -> Text? {
+  _ = parse(text) catch bad { return bad.message }
+  none
+}
+
+test "lines with one name are one booking, in the place of its first line" {
+  expect booked("{tokyo}\n{paris}\n{tokyo}") == ["Tokyo 480.00", "Paris 200.00"]
+  expect booked("{paris}\nparis, 2027-11-03T15:00, Z, 7D1N, 5") == ["Paris 200.00", "paris 5.00"]
+}
+
+test "spaces, blank lines, comments, CRLF and a byte-order mark are ignored" {
+  spaced = paris.replace(", ", each(",", "  ,  ", "\t,\t", "\u{a0},\u{a0}"))
+  expect booked("\u{feff}# Rooms, so far\r\n\r\n \t\r\n {spaced} \r\n#{tokyo}\r\n{paris}")
+    == ["Paris 400.00"]
+  expect booked("\u{feff}{paris}\n{paris}\n") == ["Paris 400.00"]
+}
+
+test "a name is any text, and may begin with # if it's indented" {
+  name = each("Hôtel  \"du\" Nord", "東京", "Room #2", "#1 Hotel", "0")
+  expect booked(" {name}, 2027-11-02T15:00, Z, 7D1N, 5") == ["{name} 5.00"]
+}
+
+test "a file needs a room" {
+  expect refusal(each("", "\u{feff}", "\n \n", "#{paris}\n")) == "the file has no rooms"
+}
+
+test "the first bad line is named, counting every line" {
+  five_fields = "write five fields with commas between: name, arrival, zone or offset, code, prices"
+  (line, message) = each(
+    ("Rome, 2027-11-02T15:00, Z, 7D1N", five_fields),
+    ("Rome, 2027-11-02T15:00, Z, 7D1N, 1,200", five_fields),
+    ("Rome, 2027-11-02T15:00, Z, 7D1N, 100,", five_fields),
+    ("  # Rome", five_fields),
+    (" , 2027-11-02T15:00, Z, 7D1N, 100", "the name is empty"),
+    (
+      "Rome, 2027-03-28T02:30, Europe/Rome, 7D1N, 100",
+      `can't use the arrival "2027-03-28T02:30": the hotel's clocks skip that time`,
+    ),
+    (
+      "Rome, 2027-11-02T15:00, CET, 7D1N, 100",
+      `can't use the zone or offset "CET": write it as in Europe/Paris or +09:00`,
+    ),
+    (
+      "Rome, 2027-11-02T15:00, Z, 7D1N_7D2N, 100",
+      `in the code "7D1N_7D2N", 7D has two different penalties`,
+    ),
+    (
+      "Rome, 2027-11-02T15:00, Z, 7D1N, 100 + 100",
+      `can't read the price "100 ": write nightly prices as in 120+120+130.50`,
+    ),
+    (
+      "Rome, 2027-11-02T15:00, Z, 7D1N, 92233720368547758.07+1",
+      "the prices are too large to add up",
+    ),
+  )
+  expect refusal("# Rooms\r\n\r\n{paris}\r\n{line}\r\nnonsense") == "line 4: {message}"
+}
+
+test "a booking's rooms give the same arrival and zone or offset, letter for letter" {
+  (from, to) =
+    each(("15:00", "16:00"), ("T15", " 15"), ("+09:00", "+0900"), ("+09:00", "Asia/Tokyo"))
+  advice = `every room of "Tokyo" needs the same arrival and zone or offset`
+  expect refusal("{tokyo}\n{paris}\n{tokyo.replace(from, to)}\nnonsense")
+    == "line 3: {advice}: 2027-11-09T15:00, +09:00"
+}
+
+test "a total that's too large is refused, after any bad line" {
+  largest = "{each("Paris", "Rome")}, 2027-11-02T15:00, Europe/Paris, 7D1N, 92233720368547758.07"
+  expect refusal("{paris}\n{largest}") == "the trip's prices are too large to add up"
+  expect refusal("{paris}\n{largest}\n,,,,") == "line 3: the name is empty"
+}
