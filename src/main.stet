@@ -10,12 +10,15 @@ import ./input { BadInput, read_arrival, read_clock, read_policy, read_stay }
 import ./periods
 import ./sentences
 import ./timeline { Room }
+import ./trip_file
+import ./trip_sentences
 
 // Reads hotel cancellation codes, such as 14D1N_3D50P_NS100P.
 type Command =
-  | explain(Explain)                             // print the deadlines and charges
-  | normalize(codes: Codes)                      // print each code in its normal form
+  | explain(Explain)  // print the deadlines and charges
+  | normalize(codes: Codes)  // print each code in its normal form
   | compare(first: Text, second: Text, Compare)  // say which of two codes is more generous
+  | trip(file: cli.File, Trip)  // print one timeline for several hotels, in your own time
 
 data Explain {
   arrival: Text,  // the hotel's date and time at the arrival, such as 2027-03-10T15:00
@@ -29,6 +32,11 @@ data Compare {
   zone: Text?,    // the hotel's time zone, such as Europe/Paris
   offset: Text?,  // in place of --zone, one fixed offset from UTC, such as +09:00
   prices: Text,   // the nightly prices, such as 120+120+130.50
+}
+
+data Trip {
+  zone: Text?,    // your own time zone, such as America/New_York
+  offset: Text?,  // in place of --zone, one fixed offset from UTC, such as +05:30
 }
 
 type Rooms = List<(Text, Text)> where it.size > 0, "give at least one"
@@ -50,6 +58,8 @@ Compare is cli.Cli {
   prices as "--prices PRICES"
 }
 
+Trip is cli.Cli { zone as "--zone NAME", offset as "--offset OFFSET" }
+
 fn explain(options: Explain) -> List<Text> {
   rooms = options.rooms.map(((text, prices)) => Room {
     policy: read_policy(text),
@@ -68,11 +78,18 @@ fn compare(first: Str, second: Str, options: Compare) -> List<Text> {
   sentences.compare(arrives, comparison.compare(policies.0, policies.1, stay, arrives))
 }
 
-fn run(command: Command) -> List<Text> uses nothing {
+fn trip(file: Path, options: Trip) -> List<Text> {
+  clock = read_clock(options.zone, options.offset)
+  text = io.read_text(file) catch e { fail BadInput { message: "can't read {e}" } }
+  trip_sentences.timeline(trip_file.parse(text), clock)
+}
+
+fn run(command: Command) -> List<Text> uses files.read {
   match command {
     :explain(options) => explain(options)
     :normalize(codes) => codes.map(text => code.write(read_policy(text)))
     :compare(first, second, options) => compare(first, second, options)
+    :trip(file, options) => trip(file.path(), options)
   }
 }
 
@@ -82,6 +99,7 @@ fn main() -> u8 {
     message = match e {
       BadInput(bad) => bad.message
       periods.OffCalendar(deadline) => "the deadline {deadline.days}D is before the year 0"
+      trip_sentences.OffCalendar(_) => "the trip has a time outside the years 0 to 9999"
     }
 
     return io.report(2, "cancellation: {system.unquoted_line(message)}")

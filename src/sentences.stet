@@ -39,7 +39,7 @@ pub fn explain(arrival: Arrival, charges: Timeline) -> List<Text> {
   lines
 }
 
-fn cost(charge: Amount, price: Amount) -> Text {
+pub fn cost(charge: Amount, price: Amount) -> Text {
   // Nobody is told that it's free when it isn't.
   claim (result == "is free") == (charge == 0)
 
@@ -109,7 +109,7 @@ fn introduction(arrival: Arrival, price: Amount) -> List<Text> {
   ]
 }
 
-fn clock_name(clock: WallClock) -> Text {
+pub fn clock_name(clock: WallClock) -> Text {
   match clock {
     :fixed(minutes) => from_utc(minutes * 60)
     :zoned(name, _) => name
@@ -124,10 +124,18 @@ fn when(period: Period, clock: WallClock) -> Text {
   }
 }
 
-// A time only has seconds if a clock jumped to it, as Monrovia's did to 00:44:30.
 fn date_and_time(reading: Reading, clock: WallClock) -> Text {
-  shown = zone.format("%A %-d %B %Y at %H:%M", reading.shown) + any_seconds(reading.shown.seconds())
-  if clock is :fixed(_) { shown } else { "{shown} ({from_utc(reading.offset)})" }
+  if clock is :fixed(_) { without_offset(reading) } else { with_offset(reading) }
+}
+
+pub fn with_offset(reading: Reading) -> Text {
+  "{without_offset(reading)} ({from_utc(reading.offset)})"
+}
+
+// A time only has seconds if a clock jumped to it, as Monrovia's did to 00:44:30, or if it's
+// converted between offsets that have them.
+fn without_offset(reading: Reading) -> Text {
+  zone.format("%A %-d %B %Y at %H:%M", reading.shown) + any_seconds(reading.shown.seconds())
 }
 
 fn from_utc(offset: OffsetSeconds) -> Text {

@@ -11,6 +11,11 @@ pub data Reading { shown: Moment, offset: OffsetSeconds }
 // The moment that a traveler gets by converting the time with its offset.
 pub fn Reading.moment(self) -> Moment { @shown - @offset * 1s }
 
+// Whether the date that's shown is in the years 0 to 9999.
+pub fn Reading.has_date(self) -> Bool {
+  time.DayNumber.of(@shown.seconds().floor_div(86_400)) is not none
+}
+
 // Reads an offset from UTC, such as +09:00, -0330 or Z.
 pub fn parse_offset(text: Str) -> time.Offset? {
   claim every minutes: time.Offset {
@@ -34,6 +39,15 @@ pub fn WallClock.offset_at(self, now: Moment) -> OffsetSeconds {
     :fixed(minutes) => minutes * 60
     :zoned(_, rules) => rules.offset_at(now).seconds
   }
+}
+
+pub fn WallClock.reading_at(self, now: Moment) -> Reading {
+  // The time and its offset name that very moment.
+  claim result.offset == @offset_at(now)
+  claim if result.has_date() { result.moment() == now }
+
+  offset = @offset_at(now)
+  Reading { shown: now + offset * 1s, offset }
 }
 
 fn WallClock.next_change(self, after: Moment) -> Moment? {

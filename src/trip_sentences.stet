@@ -1,0 +1,75 @@
+// Puts a trip into plain sentences. The traveler's clock comes in only here, to show each moment.
+import ./booking { Booking, State }
+import ./sentences { clock_name, cost }
+import ./trip { Total, Trip, Turn }
+import ./wall_clock { Reading, WallClock }
+
+// A time that would be printed is outside the years 0 to 9999.
+pub data OffCalendar {}
+
+pub fn timeline(trip: Trip, mine: WallClock) -> List<Text> {
+  turns = trip.turns()
+  first = turns.first() else panic("every booking closes")
+  var lines = introduction(trip, mine)
+  lines.push(
+    "Before {dated(mine.reading_at(first.moment))}, {in_all(trip, trip.first_quote().total)}."
+  )
+  for turn in turns { lines.append(from(trip, turn, mine)) }
+
+  lines.push("")
+  lines + trip.bookings.map(booked => no_show(booked))
+}
+
+fn introduction(trip: Trip, mine: WallClock) -> List<Text> {
+  times = "Times are yours ({clock_name(mine)}), or the hotel's after its name."
+  var lines: List<Text> = ["The trip costs {trip.price}. {times}"]
+  for booked in trip.bookings {
+    arrives = dated(booked.arrival.reading())
+    lines.push("{booked.name}: arrival is on {arrives}. The stay costs {booked.charges.price}.")
+  }
+
+  lines.push("")
+  lines
+}
+
+// The new total, and beneath it each booking that changes.
+fn from(trip: Trip, turn: Turn, mine: WallClock) -> List<Text> {
+  var lines: List<Text> = [
+    "From {dated(mine.reading_at(turn.moment))}, {in_all(trip, turn.total)}.",
+  ]
+  for event in turn.events {
+    booked = trip.bookings[event.index]
+    change = event.change
+    lines.push("  {booked.name}: from {dated(change.start)}, {for_one(booked, change.state)}.")
+  }
+
+  lines
+}
+
+const too_late = "it's too late to cancel"
+
+fn in_all(trip: Trip, total: Total) -> Text {
+  if total.closed == trip.bookings.size { return too_late }
+  if total.closed == 0 { return "cancelling {cost(total.charge, trip.price)}" }
+  if total.charge == 0 {
+    "cancelling the rest is free"
+  } else {
+    "cancelling the rest costs {total.charge}"
+  }
+}
+
+fn for_one(booked: Booking, state: State) -> Text {
+  match state {
+    :open(charge) => "cancelling {cost(charge, booked.charges.price)}"
+    :closed => too_late
+  }
+}
+
+fn no_show(booked: Booking) -> Text {
+  "{booked.name}: not showing up {cost(booked.charges.no_show, booked.charges.price)}."
+}
+
+fn dated(reading: Reading) -> Text {
+  if not reading.has_date() { fail OffCalendar {} }
+  sentences.with_offset(reading)
+}
