@@ -38,7 +38,7 @@ pub fn parse(text: Str, take clock: WallClock) -> Arrival {
   arrival
 }
 
-fn parse_local(text: Str) -> LocalTime {
+pub fn parse_local(text: Str) -> LocalTime {
   // It's the date and time that were typed, and no offset was typed with them.
   claim if succeeds {
     zone.parse_iso8601(text) is some(written)

@@ -48,3 +48,19 @@ fn why_refused(text: Str, refusal: arrival.Refusal) -> Text {
     :skipped => "can't use the arrival \"{text}\": the hotel's clocks skip that time"
   }
 }
+
+// Reads a time that's typed like an arrival, on the traveler's clock.
+pub fn read_moment(text: Str, mine: WallClock) -> Moment {
+  local = arrival.parse_local(text) catch _ {
+    advice = "write now, or a single time on your clock with no offset or zone"
+    fail BadInput { message: "can't read the time \"{text}\": {advice}, as in 2027-03-10T15:00" }
+  }
+
+  problem = match mine.to_moment(local) {
+    :unique(moment) => return moment
+    :ambiguous(_, _) => "your clock shows it twice, so give your --offset in place of --zone"
+    :skipped(_, _) => "your clock skips it"
+  }
+
+  fail BadInput { message: "can't use the time \"{text}\": {problem}" }
+}

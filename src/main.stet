@@ -6,7 +6,7 @@ import io
 import system
 import ./code
 import ./comparison
-import ./input { BadInput, read_arrival, read_clock, read_policy, read_stay }
+import ./input { BadInput, read_arrival, read_clock, read_moment, read_policy, read_stay }
 import ./periods
 import ./sentences
 import ./timeline { Room }
@@ -37,6 +37,7 @@ data Compare {
 data Trip {
   zone: Text?,    // your own time zone, such as America/New_York
   offset: Text?,  // in place of --zone, one fixed offset from UTC, such as +05:30
+  at: Text?,      // quote for this time on your clock, such as 2027-03-10T15:00, or for now
 }
 
 type Rooms = List<(Text, Text)> where it.size > 0, "give at least one"
@@ -58,7 +59,9 @@ Compare is cli.Cli {
   prices as "--prices PRICES"
 }
 
-Trip is cli.Cli { zone as "--zone NAME", offset as "--offset OFFSET" }
+Trip is cli.Cli {
+  zone as "--zone NAME", offset as "--offset OFFSET", at as "--at TIME"
+}
 
 fn explain(options: Explain) -> List<Text> {
   rooms = options.rooms.map(((text, prices)) => Room {
@@ -80,11 +83,17 @@ fn compare(first: Str, second: Str, options: Compare) -> List<Text> {
 
 fn trip(file: Path, options: Trip) -> List<Text> {
   clock = read_clock(options.zone, options.offset)
+  at = options.at.map(typed => if typed == "now" {
+    Clock.now().round_down(1m)
+  } else {
+    read_moment(typed, clock)
+  })
+
   text = io.read_text(file) catch e { fail BadInput { message: "can't read {e}" } }
-  trip_sentences.timeline(trip_file.parse(text), clock)
+  trip_sentences.timeline(trip_file.parse(text), clock, at)
 }
 
-fn run(command: Command) -> List<Text> uses files.read {
+fn run(command: Command) -> List<Text> uses files.read, Clock {
   match command {
     :explain(options) => explain(options)
     :normalize(codes) => codes.map(text => code.write(read_policy(text)))

@@ -7,14 +7,21 @@ import ./wall_clock { Reading, WallClock }
 // A time that would be printed is outside the years 0 to 9999.
 pub data OffCalendar {}
 
-pub fn timeline(trip: Trip, mine: WallClock) -> List<Text> {
+// If there's a moment to quote for, the quote replaces all that happens up to and including it.
+pub fn timeline(trip: Trip, mine: WallClock, quote_for: Moment?) -> List<Text> {
   turns = trip.turns()
-  first = turns.first() else panic("every booking closes")
   var lines = introduction(trip, mine)
-  lines.push(
-    "Before {dated(mine.reading_at(first.moment))}, {in_all(trip, trip.first_quote().total)}."
-  )
-  for turn in turns { lines.append(from(trip, turn, mine)) }
+  if quote_for is some(now) {
+    lines.append(on(trip, now, mine))
+  } else {
+    first = turns.first() else panic("every booking closes")
+    lines.push(before(trip, first.moment, mine))
+  }
+
+  for turn in turns {
+    if quote_for is some(now) and turn.moment <= now { continue }
+    lines.append(from(trip, turn, mine))
+  }
 
   lines.push("")
   lines + trip.bookings.map(booked => no_show(booked))
@@ -29,6 +36,21 @@ fn introduction(trip: Trip, mine: WallClock) -> List<Text> {
   }
 
   lines.push("")
+  lines
+}
+
+fn before(trip: Trip, end: Moment, mine: WallClock) -> Text {
+  "Before {dated(mine.reading_at(end))}, {in_all(trip, trip.first_quote().total)}."
+}
+
+// The total at this moment, and beneath it every booking.
+fn on(trip: Trip, now: Moment, mine: WallClock) -> List<Text> {
+  quote = trip.quote(now)
+  var lines: List<Text> = ["On {dated(mine.reading_at(now))}, {in_all(trip, quote.total)}."]
+  for index, booked in trip.bookings {
+    lines.push("  {booked.name}: {for_one(booked, quote.states[index])}.")
+  }
+
   lines
 }
 

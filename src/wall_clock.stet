@@ -1,7 +1,7 @@
 // A hotel's clock or a traveler's, which may jump forward or back.
 import time
 import tzdata
-import zone { OffsetSeconds, Zone }
+import zone { LocalResult, LocalTime, OffsetSeconds, Zone }
 
 pub type WallClock = fixed(time.Offset) | zoned(name: Text, rules: Zone)
 
@@ -48,6 +48,14 @@ pub fn WallClock.reading_at(self, now: Moment) -> Reading {
 
   offset = @offset_at(now)
   Reading { shown: now + offset * 1s, offset }
+}
+
+// When the clock shows this time: once, twice or never.
+pub fn WallClock.to_moment(self, local: LocalTime) -> LocalResult {
+  match self {
+    :fixed(minutes) => :unique(local.date.at(local.time) - minutes * 1m)
+    :zoned(_, rules) => rules.to_moment(local)
+  }
 }
 
 fn WallClock.next_change(self, after: Moment) -> Moment? {
