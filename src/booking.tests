@@ -59,3 +59,9 @@ test "a booking stays closed when the clock goes back into the arrival's date" {
   expect st_johns.state_at(in_utc("2006-10-29T02:29:59")) == :open(0)
   expect st_johns.state_at(in_utc("2006-10-29T{each("02:30", "02:31", "03:00")}:00")) == :closed
 }
+
+test "a charge that's replaced as it begins isn't a change" {
+  // Samoa skipped 30 December 2011, so that 2D and 1D are the same moment.
+  expect booked("2012-01-01T00:00", "Pacific/Apia", "2D100P_1D1N").dated()
+    == [("2011-12-31 00:00", :open(100)), ("2012-01-02 00:00", :closed)]
+}

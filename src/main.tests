@@ -3,6 +3,7 @@ import time
 import server/scenarios { CommandResult, move_clock, run_command, write_file }
 import ./model
 import ./model_calendar { AtHotel }
+import ./model_trip
 import ./model_zones
 
 fn with_tool(scene: fn()) { scenarios.run(main, autostart: false, scene) }
@@ -654,5 +655,16 @@ test "a quote isn't refused for a time that it replaces" with scenarios {
       "Inn, 9999-12-31T15:00, +09:00, 1D1N, 5",
       "--offset Z --at 9999-12-31T15:00",
     ).stdout.contains("\n  Inn: it's too late to cancel.\n")
+  })
+}
+
+test "trip matches the model where the clocks change, and at the ends of the calendar" (
+  plan: model_trip.Plan,
+) with scenarios {
+  with_tool(() => {
+    for trip in plan.trips() {
+      expected = printed(trip.report()) catch refusal { refused(refusal.message) }
+      expect run_trip(trip.file(), trip.options()) == expected
+    }
   })
 }

@@ -2,11 +2,11 @@
 import ./model_calendar { Date, Minute, clock }
 
 const hour = 3600
-const day = 24 * hour
+pub const day = 24 * hour
 
 // The clocks change `at` this many seconds into the date, as they were before the change. The
 // offsets are in seconds too.
-data Change { zone: Text, date: Date, at: Int, before: Int, after: Int }
+pub data Change { zone: Text, date: Date, at: Int, before: Int, after: Int }
 
 fn change(zone: Str, date: Date, at: Int, before: Int, after: Int) -> Change {
   Change { zone, date, at, before, after }
@@ -21,10 +21,10 @@ fn sunday_from(date: Date) -> Date {
 }
 
 // Today's rules apply in these years.
-type Year = Int where 2009 <= it <= 9999
+pub type Year = Int where 2009 <= it <= 9999
 
 // These each come long after the zone's previous change, and long before its next.
-fn changes(year: Year) -> List<Change> {
+pub fn changes(year: Year) -> List<Change> {
   [
     change("Europe/Paris", sunday_from(on(year, 3, 25)), 2 * hour, hour, 2 * hour),
     change("Europe/Paris", sunday_from(on(year, 10, 25)), 3 * hour, 2 * hour, hour),
@@ -52,8 +52,8 @@ fn changes(year: Year) -> List<Change> {
 // Most times of day are far from a change, so those at it or near it have their own cases.
 type Tens = Int where -7 <= it <= 7
 type Nudge = Int where -1 <= it <= 1
-type TimeOfDay = at_the_change | near_the_change(Tens, Nudge) | at_minute(Minute)
-type DaysAfter = Int where -1 <= it <= 6
+pub type TimeOfDay = at_the_change | near_the_change(Tens, Nudge) | at_minute(Minute)
+pub type DaysAfter = Int where -1 <= it <= 6
 
 // This is drawn once, and tried at each change.
 pub data Timing { year: Year, days_after: DaysAfter, time: TimeOfDay }
@@ -64,13 +64,17 @@ pub type Arrival { change: Change, typed: Int }
 pub fn Timing.arrivals(self) -> List<Arrival> { changes(@year).map(near => @arrival(near)) }
 
 fn Timing.arrival(self, near: Change) -> Arrival {
-  minute = match @time {
-    :at_the_change => near.at / 60
-    :near_the_change(tens, nudge) => near.at / 60 + 10 * tens + nudge
+  Arrival { change: near, typed: near.time(@days_after, @time) }
+}
+
+pub fn Change.time(self, days_after: DaysAfter, time_of_day: TimeOfDay) -> Int {
+  minute = match time_of_day {
+    :at_the_change => @at / 60
+    :near_the_change(tens, nudge) => @at / 60 + 10 * tens + nudge
     :at_minute(any_minute) => Int(any_minute)
   }
 
-  Arrival { change: near, typed: @days_after * day + minute * 60 }
+  days_after * day + minute * 60
 }
 
 fn Change.in_utc(self) -> Int { @at - @before }
@@ -80,20 +84,37 @@ fn Change.offset(self, in_utc: Int) -> Int {
 }
 
 // When the clock first shows this time or later. That's as it ticks up to it, or else as it jumps.
-fn Change.first_reaches(self, time: Int) -> Int {
+pub fn Change.first_reaches(self, time: Int) -> Int {
   [time - @before, time - @after, @in_utc()]
       .filter(in_utc => in_utc + @offset(in_utc) >= time)
       .min()
     else panic("the clock gets there in the end")
 }
 
+// Each moment at which the clock shows this time.
+pub fn Change.shows(self, time: Int) -> List<Int> {
+  Set.of([time - @before, time - @after]).keys().filter(in_utc => in_utc + @offset(in_utc) == time)
+}
+
 fn with_any_seconds(seconds: Int) -> Text {
   clock(seconds / 60) + if seconds % 60 == 0 { "" } else { ":{(seconds % 60).zero_pad(2)}" }
 }
 
-fn Arrival.text(self) -> Text {
-  "{@change.date.plus(@typed.floor_div(day)).digits()}T{clock(@typed.floor_mod(day) / 60)}"
+pub fn Change.typed(self, time: Int) -> Text {
+  "{@date.plus(time.floor_div(day)).digits()}T{clock(time.floor_mod(day) / 60)}"
 }
+
+// How a moment is printed. It's none outside the years 0 to 9999.
+pub fn Change.printed(self, in_utc: Int) -> Text? {
+  offset = @offset(in_utc)
+  date = @date.plus((in_utc + offset).floor_div(day))
+  if date.year is not 0..=9999 { return none }
+  time = with_any_seconds((in_utc + offset).floor_mod(day))
+  sign = if offset < 0 { "-" } else { "+" }
+  "{date.in_words()} at {time} (UTC{sign}{with_any_seconds(offset.abs())})"
+}
+
+fn Arrival.text(self) -> Text { @change.typed(@typed) }
 
 pub Arrival is model_calendar.AtHotel {
   fn options(self) -> Text { "--arrival {@text()} --zone {@change.zone}" }
@@ -107,12 +128,7 @@ pub Arrival is model_calendar.AtHotel {
   }
 
   fn shown(self, days_before: Int) -> Text? {
-    in_utc = @change.first_reaches(@typed - days_before * day)
-    offset = @change.offset(in_utc)
-    date = @change.date.plus((in_utc + offset).floor_div(day))
-    time = with_any_seconds((in_utc + offset).floor_mod(day))
-    sign = if offset < 0 { "-" } else { "+" }
-    "{date.in_words()} at {time} (UTC{sign}{with_any_seconds(offset.abs())})"
+    @change.printed(@change.first_reaches(@typed - days_before * day))
   }
 }
 
