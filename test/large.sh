@@ -1,5 +1,6 @@
 #!/bin/sh
-# Runs each command of the built program, $PROGRAM, on arguments near the size that Linux allows.
+# Runs each command of the built program, $PROGRAM, on arguments near the size that Linux allows,
+# or on a large file.
 set -eu
 
 # This has 10,000 deadlines, each of which charges one more night than the one before it.
@@ -30,3 +31,26 @@ grep -qxF 'From Saturday 23 October 1999 at 15:00 (UTC+02:00), cancelling costs 
 
 "$PROGRAM" compare $in_paris --prices "$prices" "$code" "${code}_0D9999N" > out
 grep -qxF 'The second policy is more generous for this stay.' out
+
+# A trip's file has no limit. This has 20,000 bookings in five zones, over 80 years.
+seq 0 19999 | awk '{
+  split("Europe/Paris America/Santiago Asia/Tokyo Australia/Lord_Howe -03:30", clocks, " ")
+  arrival = sprintf("%d-%02d-%02dT15:00", 2027 + $1 % 80, 1 + $1 % 11, 1 + $1 % 27)
+  printf "Hotel %d, %s, %s, 14D1N_3D50P_NS100P, 120+120+130.50\n", $1, arrival, clocks[1 + $1 % 5]
+}' > trip.txt
+
+"$PROGRAM" trip trip.txt --zone America/New_York > out
+test "$(grep -c '^  Hotel .*: from ' out)" = 60000
+grep -qF 'The trip costs 7410000.00.' out
+grep '^From' out | tail -n 1 | grep -qF "it's too late to cancel."
+
+"$PROGRAM" trip trip.txt --offset Z --at 2067-01-01T00:00 > out
+test "$(grep -c "^  Hotel [0-9]*: it's too late" out)" = 10000
+
+# This is one booking of 5,001 rooms, and its last line is the long code.
+seq 5000 | sed 's/.*/Inn, 2027-03-10T15:00, Europe\/Paris, &D50P, 10.01/' > trip.txt
+echo "Inn, 2027-03-10T15:00, Europe/Paris, $code, $prices" >> trip.txt
+
+"$PROGRAM" trip trip.txt --offset +05:30 > out
+test "$(grep -c '^From' out)" = 10001
+grep -qxF 'Inn: not showing up costs 225250.00.' out

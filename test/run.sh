@@ -24,5 +24,12 @@ echo 14D1N_3D50P_NS100P | diff - out
 expect_exit 2 "$PROGRAM" normalize 14X
 expect_text err "isn't a term"
 
+echo 'Paris, 2001-11-02T15:00, Europe/Paris, 7D1N, 100+100' > trip.txt
+expect_exit 0 "$PROGRAM" trip "$PWD/trip.txt" --offset Z --at now
+expect_text out "  Paris: it's too late to cancel."
+
+expect_exit 2 "$PROGRAM" trip . --offset Z
+expect_text err "can't read"
+
 expect_exit 0 "$PROGRAM" --help
 expect_text out usage
