@@ -7,6 +7,8 @@ import ./wall_clock { WallClock, Reading }
 pub type Arrival { pub readonly local: LocalTime, pub readonly clock: WallClock }
   // An arrival is typed to the minute.
   claim @local.time.second == 0 and @local.time.ms == 0
+  // The hotel's clock shows it, and doesn't jump over it.
+  claim @clock.first_reading(as_in_utc(@local)).shown == as_in_utc(@local)
 
 // It's laid out like 2027-03-10T15:00, and doesn't go on to a 60th second.
 spec fn is_in_usual_form(text: [u8]) -> Bool {
@@ -33,9 +35,9 @@ pub fn parse(text: Str, take clock: WallClock) -> Arrival {
     succeeds == (clock.first_reading(as_in_utc(local)).shown == as_in_utc(local))
   }
 
-  arrival = Arrival { local: parse_local(text), clock }
-  if arrival.reading().shown != as_in_utc(arrival.local) { fail Refusal.skipped }
-  arrival
+  local = parse_local(text)
+  if clock.first_reading(as_in_utc(local)).shown != as_in_utc(local) { fail Refusal.skipped }
+  Arrival { local, clock }
 }
 
 pub fn parse_local(text: Str) -> LocalTime {
@@ -145,6 +147,11 @@ pub fn Arrival.end_of_day(self) -> Reading {
   claim @reading().moment() < result.moment()
   claim every days: Days { @begins(days) < result.moment() }
 
+  prove every days: Days { @begins(days) <= @reading().moment() } by {
+    prove @clock.is_at_or_past(as_in_utc(@local) - 24h * days, @reading().moment())
+    prove @is_due(days, @reading().moment())
+  }
+
   midnight = time.TimeOfDay { hour: 0, minute: 0, second: 0, ms: 0 }
   @clock.first_reading(@local.date.at(midnight) + 24h)
 }
@@ -154,6 +161,7 @@ pub fn Arrival.end_of_day(self) -> Reading {
 pub fn Arrival.in_force<T: Equal + Plain>(self, values: Schedule<T>) -> Schedule<T> {
   claim every now: Moment { result.at(@notice(now)) == values.at(@notice(now)) }
   claim @are_apart(result.steps)
+  claim result.initial == values.initial
 
   proof lasts_until_next_deadline(self, values)
   var kept = schedule.constant(values.initial)
@@ -199,7 +207,7 @@ pub spec fn Arrival.are_apart<T>(self, steps: [Step<T>]) -> Bool {
   }
 }
 
-proof fn lasts_until_next_deadline<T: Equal + Plain>(arrival: Arrival, values: Schedule<T>) {
+pub proof fn lasts_until_next_deadline<T: Equal + Plain>(arrival: Arrival, values: Schedule<T>) {
   spec steps = values.steps
   claim every now: Moment {
     if steps.is_empty() or now < arrival.begins(steps[0].days) {

@@ -56,6 +56,10 @@ fn on(trip: Trip, now: Moment, mine: WallClock) -> List<Text> {
 
 // The new total, and beneath it each booking that changes.
 fn from(trip: Trip, turn: Turn, mine: WallClock) -> List<Text> {
+  proved require every event in turn.events {
+    trip.is_true(event) and event.moment() == turn.moment
+  }
+
   var lines: List<Text> = [
     "From {dated(mine.reading_at(turn.moment))}, {in_all(trip, turn.total)}.",
   ]
