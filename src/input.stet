@@ -51,6 +51,14 @@ fn why_refused(text: Str, refusal: arrival.Refusal) -> Text {
 
 // Reads a time that's typed like an arrival, on the traveler's clock.
 pub fn read_moment(text: Str, mine: WallClock) -> Moment {
+  // It's accepted just when my clock shows it once, and then it's that moment. `zone` doesn't say
+  // enough for this in the calendar's first and last years.
+  claim if arrival.parse_local(text) returns typed and 0 < typed.date.year < 9999 {
+    every only: Moment {
+      (succeeds and result == only) == every now: Moment { mine.shows(typed, now) == (now == only) }
+    }
+  }
+
   local = arrival.parse_local(text) catch _ {
     advice = "write now, or a single time on your clock with no offset or zone"
     fail BadInput { message: "can't read the time \"{text}\": {advice}, as in 2027-03-10T15:00" }

@@ -126,29 +126,52 @@ spec fn is_latest(event: Event, events: [Event], now: Moment) -> Bool {
 // A moment at which some bookings change, and the total from then on.
 pub data Turn { moment: Moment, events: List<Event>, total: Total }
 
-// Each turn's events are in the trip's order.
-pub fn Trip.turns(self) -> List<Turn> {
-  // They're in true order, and no moment has two.
-  claim result.size > 0
-  claim every i in 1..result.size { result[i - 1].moment < result[i].moment }
-
-  // At every moment, the total is that of the latest turn, or the first quote's before any.
-  claim every now: Moment {
-    if now < result[0].moment { @has_total(@first_quote().total, now) }
-  }
-
-  claim every now: Moment {
-    every i, turn in result {
-      if turn.moment <= now and (i + 1 == result.size or now < result[i + 1].moment) {
-        @has_total(turn.total, now)
+// Whether these turns are in true order, with no two at one moment, and each says what happens at
+// its very moment and gives the total until the next.
+pub spec fn Trip.follows(self, turns: [Turn]) -> Bool {
+  (every i in 1..turns.size { turns[i - 1].moment < turns[i].moment })
+    and (every turn in turns {
+      turn.events.size > 0
+        and every event in turn.events { event.moment() == turn.moment and @is_true(event) }
+    })
+    and every now: Moment {
+      every i, turn in turns {
+        if turn.moment <= now and (i + 1 == turns.size or now < turns[i + 1].moment) {
+          @has_total(turn.total, now)
+        }
       }
+    }
+}
+
+// The turns that are still to come when a quote is given.
+pub fn Trip.turns_after(self, quoted: Moment) -> List<Turn> {
+  claim @follows(result)
+  claim result == @turns().filter(turn => turn.moment > quoted)
+
+  // The quote's total holds until the first of them.
+  claim every now: Moment {
+    if quoted <= now and (result.is_empty() or now < result[0].moment) {
+      @has_total(@quote(quoted).total, now)
     }
   }
 
-  // A turn's events happen at its very moment, and together the turns tell of every change.
-  claim every turn in result {
-    turn.events.size > 0
-      and every event in turn.events { event.moment() == turn.moment and @is_true(event) }
+  turns = @turns()
+  first = turns.find_where(turn => turn.moment > quoted) else turns.size
+  prove every i in 0..turns.size {
+    every j in i..turns.size { turns[i].moment <= turns[j].moment }
+  }
+
+  proof filter_none(turns[..first], turn => turn.moment > quoted)
+  proof filter_all(turns[first..], turn => turn.moment > quoted)
+  proof filter_join(turns[..first], turns[first..], turn => turn.moment > quoted)
+  turns[first..]
+}
+
+// Each turn's events are in the trip's order.
+pub fn Trip.turns(self) -> List<Turn> {
+  claim result.size > 0 and @follows(result)
+  claim every now: Moment {
+    if now < result[0].moment { @has_total(@first_quote().total, now) }
   }
 
   claim @is_told_by(result.flat_map(turn => turn.events))

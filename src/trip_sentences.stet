@@ -9,19 +9,15 @@ pub data OffCalendar {}
 
 // If there's a moment to quote for, the quote replaces all that happens up to and including it.
 pub fn timeline(trip: Trip, mine: WallClock, quote_for: Moment?) -> List<Text> {
-  turns = trip.turns()
+  turns = if quote_for is some(now) { trip.turns_after(now) } else { trip.turns() }
   var lines = introduction(trip, mine)
   if quote_for is some(now) {
     lines.append(on(trip, now, mine))
   } else {
-    first = turns.first() else panic("every booking closes")
-    lines.push(before(trip, first.moment, mine))
+    lines.push(before(trip, turns[0].moment, mine))
   }
 
-  for turn in turns {
-    if quote_for is some(now) and turn.moment <= now { continue }
-    lines.append(from(trip, turn, mine))
-  }
+  for turn in turns { lines.append(from(trip, turn, mine)) }
 
   lines.push("")
   lines + trip.bookings.map(booked => no_show(booked))
@@ -45,6 +41,12 @@ fn before(trip: Trip, end: Moment, mine: WallClock) -> Text {
 
 // The total at this moment, and beneath it every booking.
 fn on(trip: Trip, now: Moment, mine: WallClock) -> List<Text> {
+  claim if succeeds {
+    result.size == 1 + trip.bookings.size and every i, booked in trip.bookings {
+      result[1 + i] == "  {booked.name}: {for_one(booked, booked.state(now))}."
+    }
+  }
+
   quote = trip.quote(now)
   var lines: List<Text> = ["On {dated(mine.reading_at(now))}, {in_all(trip, quote.total)}."]
   for index, booked in trip.bookings {
@@ -58,6 +60,13 @@ fn on(trip: Trip, now: Moment, mine: WallClock) -> List<Text> {
 fn from(trip: Trip, turn: Turn, mine: WallClock) -> List<Text> {
   proved require every event in turn.events {
     trip.is_true(event) and event.moment() == turn.moment
+  }
+
+  // My time and each hotel's beneath it name the same moment.
+  claim if succeeds {
+    every event in turn.events {
+      mine.reading_at(turn.moment).moment() == event.change.start.moment()
+    }
   }
 
   var lines: List<Text> = [
@@ -75,6 +84,10 @@ fn from(trip: Trip, turn: Turn, mine: WallClock) -> List<Text> {
 const too_late = "it's too late to cancel"
 
 fn in_all(trip: Trip, total: Total) -> Text {
+  // Nobody is told that it's free when it isn't, or that it's too late while a booking is open.
+  claim if result is "cancelling is free" | "cancelling the rest is free" { total.charge == 0 }
+  claim (result == too_late) == (total.closed == trip.bookings.size)
+
   if total.closed == trip.bookings.size { return too_late }
   if total.closed == 0 { return "cancelling {cost(total.charge, trip.price)}" }
   if total.charge == 0 {
@@ -85,6 +98,9 @@ fn in_all(trip: Trip, total: Total) -> Text {
 }
 
 fn for_one(booked: Booking, state: State) -> Text {
+  claim (result == "cancelling is free") == (state == :open(0))
+  claim (result == too_late) == (state == :closed)
+
   match state {
     :open(charge) => "cancelling {cost(charge, booked.charges.price)}"
     :closed => too_late

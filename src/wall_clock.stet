@@ -50,17 +50,12 @@ pub fn WallClock.reading_at(self, now: Moment) -> Reading {
   Reading { shown: now + offset * 1s, offset }
 }
 
+pub spec fn WallClock.shows(self, local: LocalTime, now: Moment) -> Bool {
+  now.micros() + 1_000_000 * @offset_at(now) == local.date.at(local.time).micros()
+}
+
 // When the clock shows this time: once, twice or never.
 pub fn WallClock.to_moment(self, local: LocalTime) -> LocalResult {
-  // A single moment is the only one at which it's shown. `zone` doesn't say so for the calendar's
-  // first and last years.
-  claim if 0 < local.date.year < 9999 and result is :unique(only) {
-    every now: Moment {
-      (now.micros() + 1_000_000 * @offset_at(now) == local.date.at(local.time).micros())
-        == (now == only)
-    }
-  }
-
   match self {
     :fixed(minutes) => :unique(local.date.at(local.time) - minutes * 1m)
     :zoned(_, rules) => rules.to_moment(local)
