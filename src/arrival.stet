@@ -147,8 +147,8 @@ pub fn Arrival.end_of_day(self) -> Reading {
   claim @reading().moment() < result.moment()
   claim every days: Days { @begins(days) < result.moment() }
 
+  // Every term has begun by the arrival, when the clock still shows the arrival's date.
   prove every days: Days { @begins(days) <= @reading().moment() } by {
-    prove @clock.is_at_or_past(as_in_utc(@local) - 24h * days, @reading().moment())
     prove @is_due(days, @reading().moment())
   }
 

@@ -33,7 +33,6 @@ pub data Change { start: Reading, state: State }
 pub fn Booking.first_state(self) -> State {
   claim result.charge() <= @charges.price
 
-  proof schedule.every_value_is_used(@charges.cancellation)
   prove @charges.cost(:cancellation(24h * (schedule.max_days + 1))) <= @charges.price
   :open(@charges.cancellation.initial)
 }

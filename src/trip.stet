@@ -54,7 +54,6 @@ fn Quote.set(edit self, index: Size, state: State) {
   proved require index < @states.size and can_be_added(@states.with_item_at(index, state))
   claim @states == (old @states).with_item_at(index, state)
 
-  proof sum_without(@states, index, other => other.charge().units)
   earlier = replace(edit @states[index], state)
   @total.charge = @total.charge - earlier.charge() + state.charge()
   if earlier == :closed { @total.closed -= 1 }
@@ -67,9 +66,7 @@ pub fn Trip.quote(self, now: Moment) -> Quote {
 
   states = @bookings.map(booked => booked.state_at(now))
   proof within_the_price(self, states)
-  quote = Quote.of(states)
-  proof states_give_the_total(self, quote, now)
-  quote
+  Quote.of(states)
 }
 
 pub spec fn Trip.has_states(self, states: [State], now: Moment) -> Bool {
@@ -181,17 +178,17 @@ pub fn Trip.turns(self) -> List<Turn> {
   prove every now: Moment {
     if now < events[0].moment() { @has_total(quote.total, now) }
   } by {
-    prove @has_states(quote.states, now)
     states_give_the_total(self, quote, now)
   }
 
   for at, event in events {
     invariant 0 <= first <= at and (first == at or at < events.size)
     invariant every i in first..at { events[i].moment() == events[at].moment() }
+
+    // No charge is above its price, so the running total can't overflow.
     invariant @is_within_prices(quote.states)
     invariant @is_up_to_date(quote.states, events, at)
     invariant turns.flat_map(turn => turn.events) == events[..first]
-    invariant (turns.size == 0) == (first == 0)
     invariant turns.size == 0 or turns[0].moment == events[0].moment()
     invariant turns.size == 0
       or at == events.size

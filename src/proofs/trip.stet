@@ -13,19 +13,11 @@ spec fn Trip.is_within_prices(self, states: [State]) -> Bool {
 proof fn within_the_price(trip: Trip, states: [State]) {
   require trip.is_within_prices(states)
   claim states.sum(state => state.charge()) <= trip.price
-
-  prove every n in 0..=states.size {
-    states[..n].sum(state => state.charge())
-      <= trip.bookings[..n].sum(booked => booked.charges.price)
-  }
 }
 
 proof fn states_give_the_total(trip: Trip, quote: Quote, now: Moment) {
   require trip.has_states(quote.states, now)
   claim trip.has_total(quote.total, now)
-
-  within_the_price(trip, quote.states)
-  prove quote.states == trip.bookings.map(booked => booked.state(now))
 }
 
 spec fn are_in_order(events: [Event]) -> Bool {
@@ -61,8 +53,6 @@ proof fn booking_is_added(trip: Trip, index: Size, changes: [Change], events: [E
   spec booked = trip.bookings[index]
   spec added = changes.map(change => Event { index, change })
   spec all = events + added
-  prove every i, change in changes { all[events.size + i] == Event { index, change } }
-  prove every event in added { event.index == index and trip.is_true(event) }
   prove every now: Moment {
     every i, event in added {
       if is_latest(event, all, now) { booked.state(now) == event.change.state }
@@ -70,18 +60,6 @@ proof fn booking_is_added(trip: Trip, index: Size, changes: [Change], events: [E
   } by {
     prove if is_latest(event, all, now) and i + 1 < changes.size {
       now < all[events.size + i + 1].moment()
-    }
-  }
-
-  prove every now: Moment {
-    every event in events {
-      if is_latest(event, all, now) { is_latest(event, events, now) }
-    }
-  }
-
-  prove every now: Moment {
-    if every event in all { event.index != index or now < event.moment() } {
-      now < all[events.size].moment() and booked.state(now) == booked.first_state()
     }
   }
 }
@@ -123,10 +101,6 @@ proof fn total_lasts_until_next_event(trip: Trip, quote: Quote, events: [Event],
   claim every now: Moment {
     if events[at].moment() <= now and (at + 1 == events.size or now < events[at + 1].moment()) {
       trip.has_total(quote.total, now)
-    }
-  } by {
-    if events[at].moment() <= now and (at + 1 == events.size or now < events[at + 1].moment()) {
-      states_give_the_total(trip, quote, now)
     }
   }
 }
