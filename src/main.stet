@@ -63,7 +63,7 @@ Trip is cli.Cli {
   zone as "--zone NAME", offset as "--offset OFFSET", at as "--at TIME"
 }
 
-fn explain(options: Explain) -> List<Text> {
+fn explain(options: Explain) -> List<Text> uses nothing {
   rooms = options.rooms.map(((text, prices)) => Room {
     policy: read_policy(text),
     stay: read_stay(prices),
@@ -74,7 +74,7 @@ fn explain(options: Explain) -> List<Text> {
   sentences.explain(read_arrival(options.arrival, read_clock(options.zone, options.offset)), merged)
 }
 
-fn compare(first: Str, second: Str, options: Compare) -> List<Text> {
+fn compare(first: Str, second: Str, options: Compare) -> List<Text> uses nothing {
   policies = (read_policy(first), read_policy(second))
   stay = read_stay(options.prices)
   arrives = read_arrival(options.arrival, read_clock(options.zone, options.offset))
