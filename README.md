@@ -1,6 +1,6 @@
 # Cancellation Policy Codes
 
-`cancellation` turns hotel cancellation codes into dated deadlines and exact charges. It also merges several rooms into one timeline, normalizes codes and compares two policies.
+`cancellation` turns hotel cancellation codes into dated deadlines and exact charges. It also merges several rooms into one timeline, normalizes codes, compares two policies and lays out a whole trip in your own time.
 
 Build it with `stet release -o out/cancellation`.
 
@@ -74,6 +74,52 @@ The normal form is in capitals, has its deadlines from the earliest to the lates
 
     The first policy is more generous for this stay.
 
+## Trip
+`trip FILE` says what it costs to cancel a whole trip, and how long you can wait. It takes exactly one of `--zone` and `--offset`, for *your* clock. An offset is fixed here too, so use a zone if your clocks change.
+
+Each line of the file is one room: name, arrival, the hotel's zone or offset, code, prices. **All prices must be in one currency,** since they're added up as they are.
+
+    Paris, 2027-11-02T15:00, Europe/Paris, 7D1N, 100+100
+    Tokyo, 2027-11-09T15:00, +09:00, 3D100P, 120+120
+
+- Commas separate the five fields, with no quoting. A name is any nonempty text, and the others are read as `explain` reads them.
+- Spaces around a field, blank lines, lines that begin with `#`, CRLF endings and a byte-order mark are ignored.
+- Lines with the same name, wherever they are, are rooms of one booking. They must give the same arrival and zone or offset, letter for letter.
+- Bookings are listed in the order of their first lines.
+
+A booking closes at the first moment when its hotel's clock is past the arrival's date. It has then been used or missed, and leaves the total.
+
+    $ out/cancellation trip trip.txt --zone America/New_York
+    The trip costs 440.00. Times are yours (America/New_York), or the hotel's after its name.
+    Paris: arrival is on Tuesday 2 November 2027 at 15:00 (UTC+01:00). The stay costs 200.00.
+    Tokyo: arrival is on Tuesday 9 November 2027 at 15:00 (UTC+09:00). The stay costs 240.00.
+
+    Before Tuesday 26 October 2027 at 09:00 (UTC-04:00), cancelling is free.
+    From Tuesday 26 October 2027 at 09:00 (UTC-04:00), cancelling costs 100.00.
+      Paris: from Tuesday 26 October 2027 at 15:00 (UTC+02:00), cancelling costs 100.00.
+    From Tuesday 2 November 2027 at 19:00 (UTC-04:00), cancelling the rest is free.
+      Paris: from Wednesday 3 November 2027 at 00:00 (UTC+01:00), it's too late to cancel.
+    From Saturday 6 November 2027 at 02:00 (UTC-04:00), cancelling the rest costs 240.00.
+      Tokyo: from Saturday 6 November 2027 at 15:00 (UTC+09:00), cancelling costs 240.00, the full price.
+    From Tuesday 9 November 2027 at 10:00 (UTC-05:00), it's too late to cancel.
+      Tokyo: from Wednesday 10 November 2027 at 00:00 (UTC+09:00), it's too late to cancel.
+
+    Paris: not showing up costs 100.00.
+    Tokyo: not showing up costs 240.00, the full price.
+
+For a quote, add `--at now`, or `--at` and a time on your clock that's typed like an arrival. The total and every booking's state then replace all that happens up to and including that moment.
+
+    $ out/cancellation trip trip.txt --zone America/New_York --at 2027-11-02T19:00
+    ...
+    On Tuesday 2 November 2027 at 19:00 (UTC-04:00), cancelling the rest is free.
+      Paris: it's too late to cancel.
+      Tokyo: cancelling is free.
+    From Saturday 6 November 2027 at 02:00 (UTC-04:00), cancelling the rest costs 240.00.
+    ...
+
+`trip` refuses a file that can't be read or has no rooms, a bad line (it names the first), a typed `--at` that your clock skips or shows twice, a total that's too large, and a time that would be printed outside the years 0 to 9999.
+
+## Bad input
 On bad input, each command prints only a message on standard error, and exits with 2.
 
 ## What's proved
@@ -94,10 +140,19 @@ On bad input, each command prints only a message on standard error, and exits wi
 - A term begins at the first moment when the hotel's clock shows its deadline or later. The time and offset that are chosen for its sentence name that very moment, and that offset is the one in force then.
 - These start from the date and time as the `zone` library has read them, and from the offsets that it gives for the zone. They hold whatever the zone's rules are. With `--offset`, they take the hotel's clock to keep that one offset.
 
-**Sentences**
+**Sentences of `explain` and `compare`**
 - The right date and charge are chosen for each sentence. Whenever you cancel, the dates lead you to a sentence, which is given the charge for that moment. The dates are in order, and the charge changes at each one.
 - The no-show's sentence is given the no-show's charge, and nothing is called free unless it is.
 - That a sentence then prints the date, the offset and the amount that it was given is only tested.
+
+**Trips**
+- A booking closes at the first moment when its hotel's clock is past the arrival's date, which is after the arrival and every deadline. Until then, it costs what `explain` works out for that moment.
+- At every moment, the total is the sum of the open bookings' charges, in the timeline and in a quote. It's never above the trip's price.
+- The timeline's moments are in true order, and none comes twice. No booking's change is missing, and each is given the state that the booking has at that moment. A quote drops just the changes up to and including its own moment.
+- The time that's chosen on your clock and each hotel's beneath it name the same moment, with the offsets in force then. The charges and their moments are worked out without your clock.
+- In the years 1 to 9998, a well-formed `--at` is accepted exactly when your clock shows it once, and it means that moment.
+- Cancelling isn't called free unless it is, or too late while it's still possible.
+- These start from the bookings as they were read, and end at the moments, states and totals. Reading the file, and printing each of those on the right line, are only tested.
 
 **Crashes**
 - No input makes the program panic, by overflow or in any other way. That leaves out running out of memory, and output that can't be written.
@@ -107,6 +162,9 @@ On bad input, each command prints only a message on standard error, and exits wi
 - Finding a zone by its name, and refusing a name without a slash. The zones' rules are IANA's, and are only tested for a few places.
 - The wording: the dates, offsets and amounts as they're printed, "Before" and "From", "the full price", which of two charges is called the first, the sentence for each verdict, and the messages for bad input.
 - The command line: needing exactly one of `--zone` and `--offset`, splitting the prices at `+`, passing each code and its prices to the proved parts, and printing the lines.
+- In a trip: reading the file and gathering its rooms into bookings, naming the first bad line, listing bookings in order and only when they change, the arrival and no-show lines, "the rest", `--at now`, and refusing a time outside the calendar.
 - That a normal form is in capitals, has no leading zeros and ends with `NS`.
 
-Besides examples, the tests run all three commands on generated input, against a model that shares no code with the program and has its own calendar. Codes are typed in any order and case, with repeats and leading zeros. Arrivals are in the years 0 to 9999, with any offset for the hotel, and deadlines are up to 10,000 years out. With `--zone`, arrivals are within a week of twelve changes of the clocks, whose rules the model has written out, and which include jumps of half an hour and of a whole day. The model gives the whole output of `explain` and `compare`, and prices what `normalize` prints beside the code that was typed. Its stays have at most four nights, each under 656.00, so larger ones are only tested by examples and by test/large.sh.
+Besides examples, the tests run all four commands on generated input, against a model that shares no code with the program and has its own calendar. Codes are typed in any order and case, with repeats and leading zeros. Arrivals are in the years 0 to 9999, with any offset for the hotel, and deadlines are up to 10,000 years out. With `--zone`, arrivals are within a week of twelve changes of the clocks, whose rules the model has written out, and which include jumps of half an hour and of a whole day. The model gives the whole output of `explain` and `compare`, and prices what `normalize` prints beside the code that was typed. Its stays have at most four nights, each under 656.00, so larger ones are only tested by examples and by test/large.sh.
+
+The model also gives the whole output of `trip`, with and without a typed `--at`, for up to four bookings of up to three rooms. Those are within a week of the same twelve changes, or of either end of the calendar. Each of their clocks is that one zone or a fixed offset, so trips across several zones are only tested by examples.
