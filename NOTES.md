@@ -14,6 +14,8 @@ None.
 8. With a zone, each printed time and its offset name the very moment at which that charge begins at the hotel.
 9. In a trip, at every moment, each open booking costs what `explain` says, and the total is their sum, in the timeline and in a quote.
 10. My time and the hotel's beneath it name the same moment. My clock never changes a charge, or when it begins.
+11. An amount in a code is read and written to the exact cent.
+12. A code with only `N` and `P` penalties gives the same answers as it did before there were amounts.
 
 ## Other rules
 - A later term replaces an earlier one, even if it costs less. On a one-night stay, `14D1N_3D50P` asks for the whole price from 14 days out, and for half from 3 days.
@@ -31,11 +33,12 @@ None.
 - `24:00` is the midnight at the end of its day. An arrival is refused if the hotel's date for it is outside the years 0 to 9999.
 - A percentage is rounded once for each room, and half a cent goes up.
 - A penalty of more nights than a room has costs that room's whole stay.
+- So does an amount above that room's price, by rule 2: `3D150A` costs 100.00 for a room of 100.00, whatever the other rooms cost. `normalize` has no prices, so it keeps the amount.
 - Percentages are whole numbers, and one above 100 is refused as a likely typing mistake.
-- A term may be repeated, but two different penalties for one deadline, or for a no-show, are refused.
-- `0N` and `0P` both mean free. The normal form writes `0P`, so a code that never charges is `NS0P`.
+- A term may be repeated, but two different penalties for one deadline, or for a no-show, are refused. Amounts with the same value, such as `150A` and `150.00A`, are the same penalty. `150A` and `1N` are different, even if the night costs 150.00.
+- `0N`, `0P` and `0A` all mean free. The normal form writes `0P`, so a code that never charges is `NS0P`.
 - A deadline at which the amount doesn't change isn't printed.
-- Prices have no currency and at most two decimal places. A night may be free.
+- Prices have no currency and at most two decimal places. A night may be free. An amount in a code has the same form and limit as a price, and one that's too large gets the message for a malformed term.
 - A deadline that would be printed before the year 0 is refused, as is any that's further out than 10,000 years, and a total above 92,233,720,368,547,758.07.
 - Only `--room` may be repeated. Any other option is refused if it's given twice.
 - `compare` exits with 0 whatever its verdict is.
