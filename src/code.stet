@@ -2,6 +2,7 @@
 part proofs/code
 
 import ./grammar
+import ./money
 import ./policy { Occasion, Penalty, Policy, Term }
 import ./schedule { Days }
 
@@ -87,6 +88,11 @@ fn parse_penalty(text: Str) -> Penalty {
     return if nights == 0 { :free } else { :nights(nights) }
   }
 
+  if text.strip_suffix("A") is some(price) {
+    amount = money.parse(price) else fail TermProblem.malformed
+    return if amount == 0 { :free } else { :amount(amount) }
+  }
+
   digits = text.strip_suffix("P") else fail TermProblem.malformed
   percent = parse_count(digits, 100, :too_high_percent)
   if percent == 0 { :free } else { :percent(percent) }
@@ -134,6 +140,7 @@ fn write_penalty(penalty: Penalty) -> Text {
     :free => "0P"
     :nights(nights) => "{nights}N"
     :percent(percent) => "{percent}P"
+    :amount(amount) => "{amount}A"
   }
 }
 

@@ -18,6 +18,19 @@ test "normalizing drops the terms that change nothing" {
   expect normalized("14D1N_7D2N_3D1N") == "14D1N_7D2N_3D1N_NS1N"
 }
 
+test "an amount is written with two decimals, and an amount of zero is free" {
+  expect normalized("3d150a_ns00.5a") == "3D150.00A_NS0.50A"
+  expect normalized("7D0.05A_3D1234567.8A") == "7D0.05A_3D1234567.80A_NS1234567.80A"
+  expect normalized("7D1N_3D0A_3D0.00A_3D0N_3D0P_NS0.0A") == "7D1N_3D0P_NS0P"
+}
+
+test "an amount is refused unless it's written like one price" {
+  amount =
+    each("", "1.200", "0.000", ".50", "150.", "1.2.3", "1,200", "-1", "+1", "1+1", "1e3", " 1")
+  term = each("3D{amount}A", "NS{amount}A", "3D150AA", "3D1NA", "3D1AN", "150A")
+  expect parse("7D1N_{term}") fails :bad_term(_, :malformed)
+}
+
 test "a malformed term is named" {
   term = each(
     "",
@@ -45,11 +58,15 @@ test "each number's limit" {
   expect parse("3652425D1N") fails :bad_term("3652425D1N", :too_many_days)
   expect parse("1D9223372036854775808N") fails :bad_term(_, :too_many_nights)
   expect parse("1D1N_ns101p") fails :bad_term("ns101p", :too_high_percent)
+  expect normalized("NS92233720368547758.07A") == "NS92233720368547758.07A"
+  expect parse("NS92233720368547758.08A") fails :bad_term(_, :malformed)
 }
 
 test "a code that contradicts itself is refused" {
   expect parse("3D1N_7D1N_3D2N") fails :deadline_conflict(3)
   expect parse("NS1N_NS100P") fails :no_show_conflict
+  expect parse("3D50A_3D50P") fails :deadline_conflict(3)
+  expect parse("NS150A_NS150.01A") fails :no_show_conflict
 }
 
 test "a normalized code reads back as the same policy" (
@@ -61,7 +78,7 @@ test "a normalized code reads back as the same policy" (
 }
 
 test "a damaged code is refused, or has a stable normal form" (position: u8, new_byte: u8?) {
-  var bytes = copy "14D1N_3D50P_NS100P".bytes
+  var bytes = copy each("14D1N_3D50P_NS100P", "3D150A_NS99.50A").bytes
   at = Int(position) % bytes.size
   if new_byte is some(byte) { bytes[at] = byte } else { bytes.truncate(at) }
   code = normalized(bytes.utf8_lossy()) catch _ { return }

@@ -1,17 +1,27 @@
 // What the text of a code says. This is only for claims, and shares no code with the reader.
+import ./money { Money }
 import ./policy { Penalty, Term }
 import ./schedule { Days }
 
 pub spec fn capitals(text: [u8]) -> [u8] { text.map(byte => byte.upper_ascii()) }
 
-// Such as 1N or 50P.
+// Such as 1N, 50P or 99.50A.
 pub spec fn penalty(text: [u8]) -> Penalty? {
   unit = try text.last()
+  if unit == 'A' { return amount(text[..text.size - 1]) }
+
   number = try text[..text.size - 1].parse_digits(10)
   if unit != 'N' and unit != 'P' { return none }
   if number == 0 { return :free }
   if unit == 'N' { return :nights(number) }
   if number <= 100 { :percent(number) } else { none }
+}
+
+// An amount is written like a nightly price, and has the same limit.
+spec fn amount(text: [u8]) -> Penalty? {
+  cents = try money.cents_written(text)
+  if cents == 0 { return :free }
+  if cents <= Int.max_value() { :amount(Money.units(cents)) } else { none }
 }
 
 // Such as 14D1N.

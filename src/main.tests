@@ -21,6 +21,27 @@ test "normalize prints a line for each code" with scenarios {
   })
 }
 
+test "normalize writes amounts to the cent, and equal ones are the same penalty" with scenarios {
+  codes = "3d150a_14d025.5a_7D25.50A 3D150A_3D150.00A_NS0.5A 30D0A_7D1N_1D0.00A 7D50A_3D50P"
+  with_tool(() => {
+    expect run_command("normalize {codes}") == printed("""
+      14D25.50A_3D150.00A_NS150.00A
+      3D150.00A_NS0.50A
+      7D1N_1D0P_NS0P
+      7D50.00A_3D50P_NS50P
+      """)
+  })
+}
+
+test "a bad amount is named, and so are two amounts for one deadline" with scenarios {
+  with_tool(() => {
+    expect run_command("normalize 3D1.200A")
+      == refused(`in the code "3D1.200A", "3D1.200A" isn't a term such as 14D1N, 3D50P or NS100P`)
+    expect run_command("normalize 3D150A_3D150.01A")
+      == refused(`in the code "3D150A_3D150.01A", 3D has two different penalties`)
+  })
+}
+
 test "a bad code is named, and nothing else is printed" with scenarios {
   with_tool(() => {
     expect run_command("normalize 7D1N 7D1N_3D150P")
@@ -221,6 +242,51 @@ test "each room's charge is rounded and capped by itself" with scenarios {
   })
 }
 
+test "an amount is for the whole stay" with scenarios {
+  with_tool(() => {
+    expect run_command("explain {in_tokyo} --room 14D25A_3D150A_NS100P 120+120+130.50")
+      == printed("""
+        Arrival is on Wednesday 10 March 2027 at 15:00. All times are the hotel's (UTC+09:00).
+        The stay costs 370.50.
+
+        Before Wednesday 24 February 2027 at 15:00, cancelling is free.
+        From Wednesday 24 February 2027 at 15:00, cancelling costs 25.00.
+        From Sunday 7 March 2027 at 15:00, cancelling costs 150.00.
+        Not showing up costs 370.50, the full price.
+        """)
+  })
+}
+
+test "each room pays its own amount" with scenarios {
+  rooms = "--room 7d40.5a 120+120 --room 7D40.50A_1D1N_NS99.99A 90+90"
+  with_tool(() => {
+    expect run_command("explain {in_tokyo} {rooms}") == printed("""
+      Arrival is on Wednesday 10 March 2027 at 15:00. All times are the hotel's (UTC+09:00).
+      The stay costs 420.00.
+
+      Before Wednesday 3 March 2027 at 15:00, cancelling is free.
+      From Wednesday 3 March 2027 at 15:00, cancelling costs 81.00.
+      From Tuesday 9 March 2027 at 15:00, cancelling costs 130.50.
+      Not showing up costs 140.49.
+      """)
+  })
+}
+
+test "an amount never costs more than its own room" with scenarios {
+  largest = "--room NS92233720368547758.07A"
+  with_tool(() => {
+    expect run_command("explain {in_tokyo} --room 7D150A_3D200A 60+40").stdout.ends_with("""
+      From Wednesday 3 March 2027 at 15:00, cancelling costs 100.00, the full price.
+      Not showing up costs 100.00, the full price.
+
+      """)
+    expect run_command("explain {in_tokyo} --room NS150A 100 --room NS0P 500").stdout
+      .ends_with("Not showing up costs 100.00.\n")
+    expect run_command("explain {in_tokyo} {largest} 10 {largest} 20").stdout
+      .ends_with("Not showing up costs 30.00, the full price.\n")
+  })
+}
+
 test "explain needs a room, and a total that fits" with scenarios {
   with_tool(() => {
     expect run_command("explain {in_tokyo}") == refused("--room: give at least one (see --help)")
@@ -261,11 +327,29 @@ test "compare sets the charges side by side" with scenarios {
   })
 }
 
+test "compare weighs amounts against nights and percentages" with scenarios {
+  with_tool(() => {
+    expect run_command("compare 7D90A_3D100A 7D1N_3D75P {in_tokyo} --prices 90+90") == printed("""
+      Arrival is on Wednesday 10 March 2027 at 15:00. All times are the hotel's (UTC+09:00).
+      The stay costs 180.00.
+
+      Before Wednesday 3 March 2027 at 15:00, cancelling is free under both.
+      From Wednesday 3 March 2027 at 15:00, cancelling costs 90.00 under both.
+      From Sunday 7 March 2027 at 15:00, cancelling costs 100.00 under the first and 135.00 under the second.
+      Not showing up costs 100.00 under the first and 135.00 under the second.
+
+      The first policy is more generous for this stay.
+      """)
+  })
+}
+
 test "compare ends with its verdict" with scenarios {
   (codes, verdict) = each(
     ("3D1N 7D1N", "The first policy is more generous for this stay."),
     ("7D1N 3D1N", "The second policy is more generous for this stay."),
     ("3D1N 3D50P", "The two policies always cost the same for this stay."),
+    ("3D179.99A 3D100P", "The first policy is more generous for this stay."),
+    ("3D180.01A 3D100P", "The two policies always cost the same for this stay."),
   )
   with_tool(() => {
     expect run_command("compare {codes} {in_tokyo} --prices 90+90").stdout
@@ -579,6 +663,33 @@ test "a quote adds up each booking's rooms, wherever their lines are" with scena
 
       Hotel Roma: not showing up costs 420.51.
       The Strand: not showing up costs 80.00, the full price.
+      """)
+  })
+}
+
+test "a trip's codes may have amounts" with scenarios {
+  rooms = """
+    Paris, 2027-11-02T15:00, Europe/Paris, 7D35.50A_NS1N, 100+100
+    Tokyo, 2027-11-09T15:00, +09:00, 14D20A_3D100P, 120+120
+    """
+  with_tool(() => {
+    expect run_trip(rooms, "--zone America/New_York --at 2027-10-27T12:00") == printed("""
+      The trip costs 440.00. Times are yours (America/New_York), or the hotel's after its name.
+      Paris: arrival is on Tuesday 2 November 2027 at 15:00 (UTC+01:00). The stay costs 200.00.
+      Tokyo: arrival is on Tuesday 9 November 2027 at 15:00 (UTC+09:00). The stay costs 240.00.
+
+      On Wednesday 27 October 2027 at 12:00 (UTC-04:00), cancelling costs 55.50.
+        Paris: cancelling costs 35.50.
+        Tokyo: cancelling costs 20.00.
+      From Tuesday 2 November 2027 at 19:00 (UTC-04:00), cancelling the rest costs 20.00.
+        Paris: from Wednesday 3 November 2027 at 00:00 (UTC+01:00), it's too late to cancel.
+      From Saturday 6 November 2027 at 02:00 (UTC-04:00), cancelling the rest costs 240.00.
+        Tokyo: from Saturday 6 November 2027 at 15:00 (UTC+09:00), cancelling costs 240.00, the full price.
+      From Tuesday 9 November 2027 at 10:00 (UTC-05:00), it's too late to cancel.
+        Tokyo: from Wednesday 10 November 2027 at 00:00 (UTC+09:00), it's too late to cancel.
+
+      Paris: not showing up costs 100.00.
+      Tokyo: not showing up costs 240.00, the full price.
       """)
   })
 }

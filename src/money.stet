@@ -4,7 +4,7 @@ pub type Money = Decimal(2)
 pub type Amount = Money where it >= 0
 
 // The number of cents that a price's digits stand for.
-spec fn cents_written(text: [u8]) -> Int? {
+pub spec fn cents_written(text: [u8]) -> Int? {
   (whole, fraction) = text.cut('.')
   units = try whole.parse_digits(10)
   digits = fraction else return units * 100

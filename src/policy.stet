@@ -1,10 +1,13 @@
 // What a cancellation code means, for any stay.
+import ./money { Money }
 import ./schedule { Days, Schedule, Step, is_reached }
 
-// Zero nights and zero percent are both `free`, so that each penalty has just one form.
+// Zero nights, zero percent and an amount of zero are all `free`, so that each penalty has just one
+// form.
 pub type Nights = Int where it >= 1
 pub type Percent = Int where 1 <= it <= 100
-pub type Penalty = free | nights(Nights) | percent(Percent)
+pub type FixedAmount = Money where it > 0
+pub type Penalty = free | nights(Nights) | percent(Percent) | amount(FixedAmount)
 
 pub type Term = Step<Penalty>
 

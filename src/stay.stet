@@ -24,11 +24,13 @@ pub fn Stay.charge(self, penalty: Penalty) -> Amount {
     :nights(count) => result == @nights[..min(count, @nights.size)].sum()
     // This is the nearest cent, and half a cent goes up.
     :percent(percent) => -50 < result.units * 100 - @price.units * percent <= 50
+    :amount(amount) => result == if amount <= @price { amount } else { @price }
   }
 
   match penalty {
     :free => 0
     :nights(count) => @nights.first_items(count).sum()
     :percent(percent) => @price.mul_div(percent, 100, :half_up) else never
+    :amount(amount) => min(amount, @price)
   }
 }
