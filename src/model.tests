@@ -10,7 +10,11 @@ type Day = Int where 0 <= it <= furthest_deadline
 // These ranges are small, so that charges often tie.
 type NightCount = Int where 0 <= it <= 5
 type Percentage = Int where 0 <= it <= 100
-type Fee = nights(NightCount) | percent(Percentage)
+
+// This reaches past the price of the dearest stay.
+type Cents = Int where 0 <= it <= 300_000
+
+type Fee = nights(NightCount) | percent(Percentage) | flat(Cents)
 
 // The seed decides how the code is typed.
 pub data Code { fees: Map<Day, Fee>, no_show: Fee?, seed: u32 = 0 }
@@ -56,6 +60,7 @@ fn Fee.cents(self, prices: Prices) -> Int {
   match self {
     :nights(count) => prices.cents.first_items(count).sum(night => Int(night))
     :percent(percent) => (prices.total() * percent + 50) / 100
+    :flat(cents) => min(cents, prices.total())
   }
 }
 
@@ -84,10 +89,23 @@ pub fn Code.argument(self) -> Text {
 
 fn Fee.typed(self, edit rng: random.Rng) -> Text {
   match self {
-    :nights(0) | :percent(0) => typed(0, if rng.below(2) == 0 { "N" } else { "P" }, edit rng)
+    :nights(0) | :percent(0) | :flat(0) => match rng.below(3) {
+      0 => typed(0, "N", edit rng)
+      1 => typed(0, "P", edit rng)
+      else => typed_amount(0, edit rng)
+    }
     :nights(count) => typed(count, "N", edit rng)
     :percent(percent) => typed(percent, "P", edit rng)
+    :flat(cents) => typed_amount(cents, edit rng)
   }
+}
+
+// It has two decimals, or fewer if they're enough.
+fn typed_amount(cents: Int, edit rng: random.Rng) -> Text {
+  var decimals = ".{(cents % 100).zero_pad(2)}"
+  if cents % 10 == 0 and rng.below(2) == 0 { decimals = ".{cents % 100 / 10}" }
+  if cents % 100 == 0 and rng.below(2) == 0 { decimals = "" }
+  typed(cents / 100, "{decimals}A", edit rng)
 }
 
 // With 20 zeros, a number has more digits than any that fits in an Int.
@@ -125,9 +143,14 @@ pub fn read_normal_form(text: Str) -> Code? {
 }
 
 fn read_fee(text: Str) -> Fee? {
-  if text == "0N" { return none }
+  if text == "0N" or text == "0.00A" { return none }
   if text.strip_suffix("N") is some(digits) {
     return :nights(try NightCount.of(try read_number(digits)))
+  }
+
+  if text.strip_suffix("A") is some(written) {
+    cents = try Cents.of(try written.replace(".", "").to_int())
+    return if amount(cents) == written { :flat(cents) } else { none }
   }
 
   :percent(try Percentage.of(try read_number(try text.strip_suffix("P"))))
