@@ -1,9 +1,9 @@
 // Why a code that's written reads back as the same terms.
 part of code
 
-// It has only digits and capitals.
+// It has only digits, capitals and decimal points.
 spec fn is_plain(text: [u8]) -> Bool {
-  every byte in text { '0' <= byte <= '9' or 'A' <= byte <= 'Z' }
+  every byte in text { '0' <= byte <= '9' or 'A' <= byte <= 'Z' or byte == '.' }
 }
 
 // `code` has just these terms, each followed by `_`.
