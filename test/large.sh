@@ -22,6 +22,23 @@ grep -qxF 'The second policy is more generous for this stay.' out
 test "$(grep -c '^From' out)" = 5000
 grep -qxF 'Not showing up costs 25050.00.' out
 
+# This has 8,000 amounts, from 1.01 to 8000.01. The last 1,000 are above the price of the stay.
+amounts=$(seq 8000 | awk '{ printf "%dD%d.01A_", 8001 - $1, $1 }')NS92233720368547758.07A
+
+"$PROGRAM" normalize "$(echo "$amounts" | tr _ '\n' | sort | paste -sd_ -)" > out
+echo "$amounts" | cmp - out
+
+"$PROGRAM" explain $hotel --room "$amounts" 7000.01 > out
+test "$(grep -c '^From' out)" = 7000
+grep -qxF 'Not showing up costs 7000.01, the full price.' out
+
+"$PROGRAM" compare $hotel --prices 7000.01 "$amounts" "${amounts}_0D7000A" > out
+grep -qxF 'The second policy is more generous for this stay.' out
+
+echo "Inn, 2027-03-10T15:00, Europe/Paris, $amounts, 7000.01" > trip.txt
+"$PROGRAM" trip trip.txt --offset Z > out
+test "$(grep -c '^From' out)" = 7001
+
 # These deadlines cross more than 50 changes of the clocks.
 in_paris='--arrival 2027-03-10T15:00 --zone Europe/Paris'
 
