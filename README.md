@@ -11,9 +11,10 @@ A code is a list of terms joined by `_`, in any order and in either case.
 |-|-|
 | `14D1N` | From 14 days before the arrival, cancelling costs the first night. |
 | `3D50P` | From 3 days before the arrival, it costs 50 percent of the stay instead. |
+| `3D150A` | From 3 days before the arrival, it costs a fixed 150.00 for the room's whole stay, or the room's price if that's less. |
 | `NS100P` | Not showing up costs the whole stay. Without an `NS` term, it costs the same as the term nearest to the arrival. |
 
-Cancelling is free before the first deadline. [NOTES.md](NOTES.md) has the finer points.
+An amount is written like one nightly price, as in `NS99.50A`, and is in the prices' currency. Cancelling is free before the first deadline. [NOTES.md](NOTES.md) has the finer points.
 
 ## Explain
 Give the arrival in the hotel's time, the hotel's zone or its offset from UTC, and each room's code and nightly prices. Prices are joined by `+`, so that 1,200 can't be mistaken for two nights. The arrival is one time on the hotel's clock, so a check-in window such as `15:00-18:00` is refused, as is an arrival with an offset or a zone of its own.
@@ -56,10 +57,11 @@ With a zone, each time has the offset that's in force at that moment.
 A term begins at the first moment when the hotel's clock shows its deadline or later. So a time that comes twice means the first, and one that's skipped means the moment of the jump: a skipped 02:30 in Paris is printed as 03:00. An arrival that comes twice also means the first, but one that's skipped is refused.
 
 ## Normalize
-The normal form is in capitals, has its deadlines from the earliest to the latest, leaves out those that change nothing, and ends with `NS`.
+The normal form is in capitals, has its deadlines from the earliest to the latest, leaves out those that change nothing, and ends with `NS`. It writes an amount with two decimals, and free as `0P`.
 
-    $ out/cancellation normalize 3d050p_7d1n_14d1n_30d0n
+    $ out/cancellation normalize 3d050p_7d1n_14d1n_30d0n 3d150a_ns0a
     14D1N_3D50P_NS50P
+    3D150.00A_NS0P
 
 ## Compare
 
@@ -126,11 +128,12 @@ On bad input, each command prints only a message on standard error, and exits wi
 **Codes**
 - A code is accepted exactly when every term is well formed and within its limits, and no two contradict each other. Order, case, repeats and leading zeros make no difference. [src/grammar.stet](src/grammar.stet) says what a code's text means.
 - At every moment, the penalty is that of the latest deadline that was typed and has been reached, or nothing before the first. A no-show's is the `NS` term's, or else the last one.
+- An amount in a code is read to the exact cent, and the normal form writes that very amount.
 - Normalizing never changes what you'd pay. The normal form of any accepted code is accepted too, and has the same penalty at every moment and for a no-show.
 
 **Charges**
 - Each price is read to the exact cent.
-- A room's charge is exactly the price of its first nights, or its percentage to the nearest cent.
+- A room's charge is exactly the price of its first nights, its percentage to the nearest cent, or the lesser of its fixed amount and its price.
 - No charge is negative or above the price of the stay, for one room or several.
 - At every moment, and for a no-show, the merged charge is the sum of the rooms' own charges.
 - A policy is judged more generous exactly when it never costs more and sometimes costs less, counting a no-show. Two are judged the same exactly when they always cost the same.
@@ -163,8 +166,9 @@ On bad input, each command prints only a message on standard error, and exits wi
 - The wording: the dates, offsets and amounts as they're printed, "Before" and "From", "the full price", which of two charges is called the first, the sentence for each verdict, and the messages for bad input.
 - The command line: needing exactly one of `--zone` and `--offset`, splitting the prices at `+`, passing each code and its prices to the proved parts, and printing the lines.
 - In a trip: reading the file and gathering its rooms into bookings, naming the first bad line, listing bookings in order and only when they change, the arrival and no-show lines, "the rest", `--at now`, and refusing a time outside the calendar.
-- That a normal form is in capitals, has no leading zeros and ends with `NS`.
+- That a normal form is in capitals, has no leading zeros, gives an amount two decimals and ends with `NS`.
+- That codes without an amount give the same answers as they did before there were amounts.
 
-Besides examples, the tests run all four commands on generated input, against a model that shares no code with the program and has its own calendar. Codes are typed in any order and case, with repeats and leading zeros. Arrivals are in the years 0 to 9999, with any offset for the hotel, and deadlines are up to 10,000 years out. With `--zone`, arrivals are within a week of twelve changes of the clocks, whose rules the model has written out, and which include jumps of half an hour and of a whole day. The model gives the whole output of `explain` and `compare`, and prices what `normalize` prints beside the code that was typed. Its stays have at most four nights, each under 656.00, so larger ones are only tested by examples and by test/large.sh.
+Besides examples, the tests run all four commands on generated input, against a model that shares no code with the program and has its own calendar. Codes are typed in any order and case, with repeats and leading zeros. They mix all three penalties, and an amount has up to two decimals and may be above the stay's price. Arrivals are in the years 0 to 9999, with any offset for the hotel, and deadlines are up to 10,000 years out. With `--zone`, arrivals are within a week of twelve changes of the clocks, whose rules the model has written out, and which include jumps of half an hour and of a whole day. The model gives the whole output of `explain` and `compare`, and prices what `normalize` prints beside the code that was typed. Its stays have at most four nights, each under 656.00, and its amounts are at most 3,000.00, so larger ones are only tested by examples and by test/large.sh.
 
 The model also gives the whole output of `trip`, with and without a typed `--at`, for up to four bookings of up to three rooms. Those are within a week of the same twelve changes, or of either end of the calendar. Each of their clocks is that one zone or a fixed offset, so trips across several zones are only tested by examples.
