@@ -125,9 +125,14 @@ For a quote, add `--at now`, or `--at` and a time on your clock that's typed lik
 On bad input, each command prints only a message on standard error, and exits with 2.
 
 ## What's proved
+The proofs cover how codes and prices are read, and how charges and deadlines are worked out. The rules below, apart from the one on crashes, leave three things to the tests:
+- **Other input.** The proofs start once the command line, its times and offsets, and a trip's file have been read.
+- **The zones' rules.** The proofs hold whatever those rules are, but don't show that they match the real clocks. With `--offset`, they assume that the clock never changes.
+- **Printing.** It isn't proved that a date, an offset or an amount is printed as it was worked out, except for an amount in a normal form.
+
 **Codes**
 - A code is accepted exactly when every term is well formed and within its limits, and no two contradict each other. Order, case, repeats and leading zeros make no difference. [src/grammar.stet](src/grammar.stet) says what a code's text means.
-- At every moment, the penalty is that of the latest deadline that was typed and has been reached, or nothing before the first. A no-show's is the `NS` term's, or else the last one.
+- The penalty for cancelling is that of the latest deadline that has been reached, and nothing before the first. A no-show gets the `NS` term's penalty, or else the last deadline's.
 - An amount in a code is read to the exact cent, and the normal form writes that very amount.
 - Normalizing never changes what you'd pay. The normal form of any accepted code is accepted too, and has the same penalty at every moment and for a no-show.
 
@@ -140,32 +145,32 @@ On bad input, each command prints only a message on standard error, and exits wi
 
 **Deadlines**
 - The arrival is the date and time that you typed, and one with an offset of its own is refused. So is one that the hotel's clock skips.
-- A term begins at the first moment when the hotel's clock shows its deadline or later. The time and offset that are chosen for its sentence name that very moment, and that offset is the one in force then.
-- These start from the date and time as the `zone` library has read them, and from the offsets that it gives for the zone. They hold whatever the zone's rules are. With `--offset`, they take the hotel's clock to keep that one offset.
+- A term begins at the first moment when the hotel's clock shows its deadline or later. It's dated with that very moment, and with the offset that the hotel has then.
 
 **Sentences of `explain` and `compare`**
-- The right date and charge are chosen for each sentence. Whenever you cancel, the dates lead you to a sentence, which is given the charge for that moment. The dates are in order, and the charge changes at each one.
-- The no-show's sentence is given the no-show's charge, and nothing is called free unless it is.
-- That a sentence then prints the date, the offset and the amount that it was given is only tested.
+- Whenever you cancel, one of the sentences covers that moment, and it has the right charge. The dates are in order, and the charge changes at each one.
+- The no-show's sentence has the no-show's charge, and nothing is called free unless it is.
 
 **Trips**
 - A booking closes at the first moment when its hotel's clock is past the arrival's date, which is after the arrival and every deadline. Until then, it costs what `explain` works out for that moment.
-- At every moment, the total is the sum of the open bookings' charges, in the timeline and in a quote. It's never above the trip's price.
-- The timeline's moments are in true order, and none comes twice. No booking's change is missing, and each is given the state that the booking has at that moment. A quote drops just the changes up to and including its own moment.
-- The time that's chosen on your clock and each hotel's beneath it name the same moment, with the offsets in force then. The charges and their moments are worked out without your clock.
+- At every moment, the total is the sum of the open bookings' charges, in the timeline and in a quote. It's never above the trip's price, and leaves out no-shows.
+- The timeline has every booking's new charges and its closing, each at the right moment. The moments are in order, and none comes twice.
+- A quote has each booking's charge at that moment, or says that it has closed. It keeps every later change, and no others.
+- Converting a change to your clock keeps its moment, and uses the offset that you have then. The charges and their moments are worked out without your clock.
 - In the years 1 to 9998, a well-formed `--at` is accepted exactly when your clock shows it once, and it means that moment.
-- Cancelling isn't called free unless it is, or too late while it's still possible.
-- These start from the bookings as they were read, and end at the moments, states and totals. Reading the file, and printing each of those on the right line, are only tested.
+- Only a charge of 0.00 is worded as free, and only what has closed as too late.
+- These rules are about what `trip` works out. That each printed line gets the right time and charge, and so says "free" or "too late" only when it should, is only tested.
 
 **Crashes**
 - No input makes the program panic, by overflow or in any other way. That leaves out running out of memory, and output that can't be written.
 
 ## What's only tested
 - Reading the text of an arrival or an offset, and refusing an arrival that isn't written to the minute or that's followed by a second time or a zone's name.
+- Refusing a time that's outside the calendar, and accepting a deadline that's inside it.
 - Finding a zone by its name, and refusing a name without a slash. The zones' rules are IANA's, and are only tested for a few places.
 - The wording: the dates, offsets and amounts as they're printed, "Before" and "From", "the full price", which of two charges is called the first, the sentence for each verdict, and the messages for bad input.
 - The command line: needing exactly one of `--zone` and `--offset`, splitting the prices at `+`, passing each code and its prices to the proved parts, and printing the lines.
-- In a trip: reading the file and gathering its rooms into bookings, naming the first bad line, listing bookings in order and only when they change, the arrival and no-show lines, "the rest", `--at now`, and refusing a time outside the calendar.
+- In a trip: reading the file and gathering its rooms into bookings, naming the first bad line, listing bookings in order and only when they change, the arrival and no-show lines, "the rest" and `--at now`.
 - That a normal form is in capitals, has no leading zeros, gives an amount two decimals and ends with `NS`.
 - That codes without an amount give the same answers as they did before there were amounts.
 
