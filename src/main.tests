@@ -477,10 +477,9 @@ fn run_trip(rooms: [u8], options: Str) -> CommandResult {
   run_command("trip trip.txt {options}")
 }
 
-const paris_and_tokyo = """
-  Paris, 2027-11-02T15:00, Europe/Paris, 7D1N, 100+100
-  Tokyo, 2027-11-09T15:00, +09:00, 3D100P, 120+120
-  """
+const paris = "Paris, 2027-11-02T15:00, Europe/Paris, 7D1N, 100+100"
+const tokyo = "Tokyo, 2027-11-09T15:00, +09:00, 3D100P, 120+120"
+const paris_and_tokyo = "{paris}\n{tokyo}"
 
 test "trip gives one timeline on my clock, with each hotel's time beneath" with scenarios {
   with_tool(() => {
@@ -766,6 +765,35 @@ test "a quote isn't refused for a time that it replaces" with scenarios {
       "Inn, 9999-12-31T15:00, +09:00, 1D1N, 5",
       "--offset Z --at 9999-12-31T15:00",
     ).stdout.contains("\n  Inn: it's too late to cancel.\n")
+  })
+}
+
+test "a room whose name begins with # is refused, and not lost" with scenarios {
+  rooms = "{paris}\n#1 Hotel, 2027-11-09T15:00, +09:00, 3D100P, 120+120\n"
+  with_tool(() => {
+    expect run_trip(rooms, "--offset +00:00 --at 2027-11-07T12:00")
+      == refused("line 2: put a space after # for a comment; a name can't begin with #")
+  })
+}
+
+test "a room that's commented out isn't charged, even if it's indented" with scenarios {
+  rooms = "#note\n{paris}\n  # {tokyo}\n\t#ask about breakfast, and parking\n"
+    + "Room #2, 2027-11-10T15:00, +09:00, 7D25A, 60\n"
+  with_tool(() => {
+    expect run_trip(rooms, "--offset +00:00 --at 2027-11-07T12:00") == printed("""
+      The trip costs 260.00. Times are yours (UTC+00:00), or the hotel's after its name.
+      Paris: arrival is on Tuesday 2 November 2027 at 15:00 (UTC+01:00). The stay costs 200.00.
+      Room #2: arrival is on Wednesday 10 November 2027 at 15:00 (UTC+09:00). The stay costs 60.00.
+
+      On Sunday 7 November 2027 at 12:00 (UTC+00:00), cancelling the rest costs 25.00.
+        Paris: it's too late to cancel.
+        Room #2: cancelling costs 25.00.
+      From Wednesday 10 November 2027 at 15:00 (UTC+00:00), it's too late to cancel.
+        Room #2: from Thursday 11 November 2027 at 00:00 (UTC+09:00), it's too late to cancel.
+
+      Paris: not showing up costs 100.00.
+      Room #2: not showing up costs 25.00.
+      """)
   })
 }
 
