@@ -1,3 +1,5 @@
+import ./model_file
+
 const paris = "Paris, 2027-11-02T15:00, Europe/Paris, 7D1N, 100+100"
 const tokyo = "Tokyo, 2027-11-09T15:00, +09:00, 3D100P, 120+120"
 
@@ -75,4 +77,21 @@ test "a total that's too large is refused, after any bad line" {
   largest = "{each("Paris", "Rome")}, 2027-11-02T15:00, Europe/Paris, 7D1N, 92233720368547758.07"
   expect refusal("{paris}\n{largest}") == "the trip's prices are too large to add up"
   expect refusal("{paris}\n{largest}\n,,,,") == "line 3: the name is empty"
+}
+
+test "every line is a counted room, a blank or a comment, or the first bad one is named" (
+  generated: model_file.File,
+) {
+  // Each bad line is taken out once it has been named, so that every file gets as far as its rooms.
+  var file = generated
+  while file.first_bad_line() is some(index) {
+    expect refusal(file.text())?.cut(':').0 == "line {index + 1}"
+    _ = file.lines.remove(index)
+  }
+
+  if file.bookings().is_empty() {
+    expect refusal(file.text()) == "the file has no rooms"
+  } else {
+    expect booked(file.text()) == file.bookings()
+  }
 }

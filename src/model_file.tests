@@ -1,0 +1,107 @@
+// Trip files that are built from parts, so that what each line means is known without reading it.
+
+table Space       | text: Str {
+  plain           | " "
+  tab             | "\t"
+  no_break        | "\u{a0}"
+  narrow_no_break | "\u{202f}"
+  ideographic     | "\u{3000}"
+}
+
+fn spaces(run: [Space]) -> Text { run.map(space => space.text).join("") }
+
+table Hotel | written: Str {
+  paris     | "Paris"
+  numbered  | "Room #2"
+}
+
+// Most rooms arrive on the same day, so that a booking usually gets several.
+type Day = Int where 0 <= it <= 5
+data Room { hotel: Hotel, day: Day, price: u8 }
+
+fn Room.arrival(self) -> Str {
+  if @day == 5 { "2027-11-03T15:00" } else { "2027-11-02T15:00" }
+}
+
+fn Room.text(self) -> Text { "{@hotel.written}, {@arrival()}, Z, 7D1N, {@price}" }
+
+// None of these is a room, or begins with a space.
+table Remark  | text: Str               | has_five_fields: Bool {
+  word        | "note"                  | false
+  four_fields | "one, two, three, four" | false
+  five_fields | "1, 2, 3, 4, 5"         | true
+  commas      | ",,,,"                  | true
+  six_fields  | "Inn, a, b, c, 1,200"   | false
+}
+
+type Content = blank | room(Room) | remark(Remark) | hash(gap: List<Space>, Content)
+
+fn Content.text(self) -> Text {
+  match self {
+    :blank => ""
+    :room(room) => room.text()
+    :remark(remark) => remark.text
+    :hash(gap, rest) => "#{spaces(gap)}{rest.text()}"
+  }
+}
+
+fn Content.has_five_fields(self) -> Bool {
+  match self {
+    :blank => false
+    :room(_) => true
+    :remark(remark) => remark.has_five_fields
+    :hash(_, rest) => rest.has_five_fields()
+  }
+}
+
+table Ending | text: Str {
+  lf         | "\n"
+  crlf       | "\r\n"
+}
+
+data Line { indent: List<Space>, content: Content, trailing: List<Space>, ending: Ending }
+
+fn Line.text(self) -> Text {
+  "{spaces(@indent)}{@content.text()}{spaces(@trailing)}{@ending.text}"
+}
+
+fn Line.is_bad(self) -> Bool {
+  match @content {
+    :blank | :room(_) => false
+    :remark(_) => true
+    :hash(gap, rest) => gap.is_empty() and rest.has_five_fields()
+  }
+}
+
+pub data File { lines: List<Line> }
+
+pub fn File.text(self) -> Text { @lines.map(line => line.text()).join("") }
+
+// The index of the first line that's bad in itself, or that contradicts an earlier room.
+pub fn File.first_bad_line(self) -> Int? {
+  var earlier = List<Room>()
+  for index, line in @lines {
+    if line.is_bad() { return index }
+    :room(room) = line.content else continue
+    if earlier.any(other => other.hotel == room.hotel and other.arrival() != room.arrival()) {
+      return index
+    }
+
+    earlier.push(room)
+  }
+
+  none
+}
+
+// Each booking's name and price, if no line is bad.
+pub fn File.bookings(self) -> List<Text> {
+  rooms = @lines.filter_map(line => if line.content is :room(room) { some(room) } else { none })
+  var bookings = List<Text>()
+  for index, room in rooms {
+    if rooms[..index].any(other => other.hotel == room.hotel) { continue }
+    price = rooms.filter(other => other.hotel == room.hotel).sum(other => Int(other.price))
+    bookings.push("{room.hotel.written} {price}.00")
+  }
+
+  bookings
+}
