@@ -16,6 +16,7 @@ None.
 10. My time and the hotel's beneath it name the same moment. My clock never changes a charge, or when it begins.
 11. An amount in a code is read and written to the exact cent.
 12. A code with only `N` and `P` penalties gives the same answers as it did before there were amounts.
+13. Every line of my trip's file is a counted room, a blank or a comment, or the file is refused, naming the first bad line.
 
 ## Other rules
 - A later term replaces an earlier one, even if it costs less. On a one-night stay, `14D1N_3D50P` asks for the whole price from 14 days out, and for half from 3 days.
@@ -47,8 +48,8 @@ None.
 - A trip has one `From` line for each moment at which a booking closes or changes its charge, even if the total stays the same.
 - Once any booking has closed, a total says "the rest" and never "the full price", even if that booking was free. A charge of 0.00 is always called free.
 - Every booking keeps its arrival and no-show lines in a quote, even if it has closed.
-- A trip's file is UTF-8, or it can't be read. Tabs and no-break spaces count as spaces.
-- A line is a comment only if its very first character is `#`. An indented one is read as a room, so that a name such as `#1 Hotel` can be given.
+- A trip's file is UTF-8, or it can't be read. Unicode's other spaces, such as the ideographic one, count as spaces in it too. Only a plain space can stand between an arrival's date and time.
+- Only the first `#` of a line decides whether it's a comment, so a room that's commented out with `## ` is a bad line.
 - Lines are rooms of one booking if their names match letter for letter, so `Paris` and `paris` are two. If they differ in arrival, zone or offset, the later line is the bad one.
 - A typed `--at` is refused if my clock skips it or shows it twice. `--at now` is the current minute, and works in a repeated hour too.
 - `trip` refuses a time outside the years 0 to 9999 only if it would print it, on either clock. So a quote can be given after a deadline that's before the year 0.

@@ -13,8 +13,7 @@ type Draft { arrival_text: Text, clock_text: Text, arrival: Arrival, rooms: List
 pub fn parse(text: Str) -> Trip {
   var drafts = Map<Text, Draft>()
   for index, line in text.lines() {
-    if line.starts_with("#") or unicode.trim(line).is_empty() { continue }
-    add_room(edit drafts, line) catch bad {
+    read_line(edit drafts, line) catch bad {
       fail BadInput { message: "line {index + 1}: {bad.message}" }
     }
   }
@@ -31,8 +30,25 @@ pub fn parse(text: Str) -> Trip {
   Trip.of(bookings) else fail too_large
 }
 
-fn add_room(edit drafts: Map<Text, Draft>, line: Str) {
-  fields = line.split(',').map(field => unicode.trim(field))
+fn read_line(edit drafts: Map<Text, Draft>, line: Str) {
+  content = unicode.trim(line)
+  if content.is_empty() { return }
+
+  fields = content.split(',').map(field => unicode.trim(field))
+  after_hash = content.strip_prefix("#") else return add_room(edit drafts, fields)
+
+  // This could be a room that's commented out, or one with a name such as #1 Hotel.
+  if fields.size == 5 and not starts_with_space(after_hash) {
+    fail BadInput { message: "put a space after # for a comment; a name can't begin with #" }
+  }
+}
+
+fn starts_with_space(text: Str) -> Bool {
+  var rest = text
+  rest.next_char() is some(first) and first.is_space()
+}
+
+fn add_room(edit drafts: Map<Text, Draft>, fields: [Str]) {
   [name, arrival_text, clock_text, code, prices] = fields else fail BadInput {
     message: "write five fields with commas between: name, arrival, zone or offset, code, prices",
   }

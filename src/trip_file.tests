@@ -19,27 +19,37 @@ test "lines with one name are one booking, in the place of its first line" {
 
 test "spaces, blank lines, comments, CRLF and a byte-order mark are ignored" {
   spaced = paris.replace(", ", each(",", "  ,  ", "\t,\t", "\u{a0},\u{a0}"))
-  expect booked("\u{feff}# Rooms, so far\r\n\r\n \t\r\n {spaced} \r\n#{tokyo}\r\n{paris}")
+  expect booked("\u{feff}# Rooms, so far\r\n\r\n \t\r\n {spaced} \r\n# {tokyo}\r\n{paris}")
     == ["Paris 400.00"]
   expect booked("\u{feff}{paris}\n{paris}\n") == ["Paris 400.00"]
 }
 
-test "a name is any text, and may begin with # if it's indented" {
-  name = each("Hôtel  \"du\" Nord", "東京", "Room #2", "#1 Hotel", "0")
+test "a name is any text that doesn't begin with #" {
+  name = each("Hôtel  \"du\" Nord", "東京", "Room #2", "0")
   expect booked(" {name}, 2027-11-02T15:00, Z, 7D1N, 5") == ["{name} 5.00"]
 }
 
+test "a # begins a comment if a space follows it, or if the line hasn't five fields" {
+  space = each(" ", "\t", "\u{a0}")
+  comment = each("#", "#note", "# Rome", "#a,b,c,d", "#{tokyo},", "#{space}{tokyo}")
+  expect booked("{paris}\n{each("", space)}{comment}") == ["Paris 200.00"]
+}
+
 test "a file needs a room" {
-  expect refusal(each("", "\u{feff}", "\n \n", "#{paris}\n")) == "the file has no rooms"
+  expect refusal(each("", "\u{feff}", "\n \n", "# {paris}\n")) == "the file has no rooms"
 }
 
 test "the first bad line is named, counting every line" {
   five_fields = "write five fields with commas between: name, arrival, zone or offset, code, prices"
+  hash = "put a space after # for a comment; a name can't begin with #"
   (line, message) = each(
     ("Rome, 2027-11-02T15:00, Z, 7D1N", five_fields),
     ("Rome, 2027-11-02T15:00, Z, 7D1N, 1,200", five_fields),
     ("Rome, 2027-11-02T15:00, Z, 7D1N, 100,", five_fields),
-    ("  # Rome", five_fields),
+    ("  #1 Hotel, 2027-11-02T15:00, Z, 7D1N, 100", hash),
+    ("#{tokyo}", hash),
+    ("## {tokyo}", hash),
+    ("#, , , ,", hash),
     (" , 2027-11-02T15:00, Z, 7D1N, 100", "the name is empty"),
     (
       "Rome, 2027-03-28T02:30, Europe/Rome, 7D1N, 100",
