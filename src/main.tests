@@ -797,6 +797,23 @@ test "a room that's commented out isn't charged, even if it's indented" with sce
   })
 }
 
+test "a byte-order mark is ignored where files were joined" with scenarios {
+  rooms = "\u{feff}{paris}\r\n\u{feff}# {tokyo}\r\n\u{feff}\r\n\u{feff}{paris}\r\n"
+  with_tool(() => {
+    expect run_trip(rooms, "--offset +00:00 --at 2027-10-30T12:00") == printed("""
+      The trip costs 400.00. Times are yours (UTC+00:00), or the hotel's after its name.
+      Paris: arrival is on Tuesday 2 November 2027 at 15:00 (UTC+01:00). The stay costs 400.00.
+
+      On Saturday 30 October 2027 at 12:00 (UTC+00:00), cancelling costs 200.00.
+        Paris: cancelling costs 200.00.
+      From Tuesday 2 November 2027 at 23:00 (UTC+00:00), it's too late to cancel.
+        Paris: from Wednesday 3 November 2027 at 00:00 (UTC+01:00), it's too late to cancel.
+
+      Paris: not showing up costs 200.00.
+      """)
+  })
+}
+
 test "trip matches the model where the clocks change, and at the ends of the calendar" (
   plan: model_trip.Plan,
 ) with scenarios {
