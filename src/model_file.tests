@@ -73,9 +73,30 @@ fn Line.is_bad(self) -> Bool {
   }
 }
 
-pub data File { lines: List<Line> }
+// A byte-order mark goes at the start of a line, as where files were joined, or anywhere else.
+type Mark = before_line(u8) | before_char(u16)
 
-pub fn File.text(self) -> Text { @lines.map(line => line.text()).join("") }
+pub data File { lines: List<Line>, marks: List<Mark> }
+
+pub fn File.text(self) -> Text {
+  var lines = @lines.map(line => line.text()) + [""]
+  for mark in @marks {
+    if mark is :before_line(at) { lines[at % lines.size].insert(0, "\u{feff}") }
+  }
+
+  var text = lines.join("")
+  for mark in @marks {
+    if mark is :before_char(at) { text = inserted(text, at, '\u{feff}') }
+  }
+
+  text
+}
+
+// Any `at` is a place, since the count starts again after the end.
+fn inserted(text: Str, at: Int, extra: Char) -> Text {
+  before = text.first_chars(at % (text.char_count() + 1))
+  "{before}{extra}{text[before.size..]}"
+}
 
 // The index of the first line that's bad in itself, or that contradicts an earlier room.
 pub fn File.first_bad_line(self) -> Int? {

@@ -105,3 +105,11 @@ test "every line is a counted room, a blank or a comment, or the first bad one i
     expect booked(file.text()) == file.bookings()
   }
 }
+
+test "joining files gives the rooms of both" {
+  first = "{each("", "\u{feff}")}{paris}\n{each("", "# End\n")}".replace("\n", each("\n", "\r\n"))
+  start = "{each("", "\u{feff}")}{each("", "\n", "# {paris}\n")}"
+  second = "{start}{paris}\n{tokyo}\n".replace("\n", each("\n", "\r\n"))
+  expect booked(first + second) == ["Paris 400.00", "Tokyo 240.00"]
+  expect booked(second + first) == ["Paris 400.00", "Tokyo 240.00"]
+}
