@@ -17,6 +17,7 @@ None.
 11. An amount in a code is read and written to the exact cent.
 12. A code with only `N` and `P` penalties gives the same answers as it did before there were amounts.
 13. Every line of my trip's file is a counted room, a blank or a comment, or the file is refused, naming the first bad line.
+14. Joining files that each end in a line ending gives the rooms of both, whatever their endings and byte-order marks.
 
 ## Other rules
 - A later term replaces an earlier one, even if it costs less. On a one-night stay, `14D1N_3D50P` asks for the whole price from 14 days out, and for half from 3 days.

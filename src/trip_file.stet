@@ -10,9 +10,12 @@ import ./wall_clock { WallClock }
 // A booking's rooms so far, with the arrival and the zone or offset that its first line gave.
 type Draft { arrival_text: Text, clock_text: Text, arrival: Arrival, rooms: List<Room> = [] }
 
+const byte_order_mark = "\u{feff}"
+
 pub fn parse(text: Str) -> Trip {
   var drafts = Map<Text, Draft>()
-  for index, line in text.lines() {
+  unmarked = text.replace(byte_order_mark, "")
+  for index, line in unmarked.lines() {
     read_line(edit drafts, line) catch bad {
       fail BadInput { message: "line {index + 1}: {bad.message}" }
     }
