@@ -814,6 +814,36 @@ test "a byte-order mark is ignored where files were joined" with scenarios {
   })
 }
 
+test "a lone CR ends a comment" with scenarios {
+  rooms = "{paris}\n# Japan\r{tokyo}\r"
+  with_tool(() => {
+    expect run_trip(rooms, "--offset +00:00 --at 2027-11-07T12:00") == printed("""
+      The trip costs 440.00. Times are yours (UTC+00:00), or the hotel's after its name.
+      Paris: arrival is on Tuesday 2 November 2027 at 15:00 (UTC+01:00). The stay costs 200.00.
+      Tokyo: arrival is on Tuesday 9 November 2027 at 15:00 (UTC+09:00). The stay costs 240.00.
+
+      On Sunday 7 November 2027 at 12:00 (UTC+00:00), cancelling the rest costs 240.00.
+        Paris: it's too late to cancel.
+        Tokyo: cancelling costs 240.00, the full price.
+      From Tuesday 9 November 2027 at 15:00 (UTC+00:00), it's too late to cancel.
+        Tokyo: from Wednesday 10 November 2027 at 00:00 (UTC+09:00), it's too late to cancel.
+
+      Paris: not showing up costs 100.00.
+      Tokyo: not showing up costs 240.00, the full price.
+      """)
+  })
+}
+
+test "a line separator or an ESC makes its line bad, and isn't printed" with scenarios {
+  separated = "# Rooms\r\n{paris}\r\r# Japan\u{2028}{tokyo}\nnonsense\n"
+  with_tool(() => {
+    expect run_trip(separated, "--offset +00:00")
+      == refused("line 4: remove the control character or separator U+2028")
+    expect run_trip("{paris}\n\u{1b}[2J{tokyo}\n", "--offset +00:00")
+      == refused("line 2: remove the control character or separator U+001B")
+  })
+}
+
 test "trip matches the model where the clocks change, and at the ends of the calendar" (
   plan: model_trip.Plan,
 ) with scenarios {
