@@ -57,15 +57,40 @@ fn Content.has_five_fields(self) -> Bool {
 table Ending | text: Str {
   lf         | "\n"
   crlf       | "\r\n"
+  cr         | "\r"
 }
 
-data Line { indent: List<Space>, content: Content, trailing: List<Space>, ending: Ending }
+// Every control character but a tab, LF and CR, and then the line and paragraph separators.
+pub fn forbidden() -> List<Char> {
+  var all = List<Char>()
+  for (first, last) in [(0, 8), (0x0b, 0x0c), (0x0e, 0x1f), (0x7f, 0x9f), (0x2028, 0x2029)] {
+    for code in first..=last { all.push(Char.of(u32(code)) else panic("that's a character")) }
+  }
+
+  all
+}
+
+data Stray { at: u8, which: u8 }
+
+data Line {
+  indent: List<Space>,
+  content: Content,
+  trailing: List<Space>,
+  stray: Stray?,
+  ending: Ending,
+}
 
 fn Line.text(self) -> Text {
-  "{spaces(@indent)}{@content.text()}{spaces(@trailing)}{@ending.text}"
+  var text = "{spaces(@indent)}{@content.text()}{spaces(@trailing)}"
+  if @stray is some(stray) {
+    text = inserted(text, stray.at, forbidden()[stray.which % forbidden().size])
+  }
+
+  text + @ending.text
 }
 
 fn Line.is_bad(self) -> Bool {
+  if @stray is not none { return true }
   match @content {
     :blank | :room(_) => false
     :remark(_) => true
@@ -112,6 +137,16 @@ pub fn File.first_bad_line(self) -> Int? {
   }
 
   none
+}
+
+// An LF that comes directly after a CR is part of that ending, and not a line of its own.
+pub fn File.line_number(self, index: Int) -> Int {
+  var number = index + 1
+  for at in 1..index {
+    if @lines[at - 1].ending == :cr and @lines[at].text() == "\n" { number -= 1 }
+  }
+
+  number
 }
 
 // Each booking's name and price, if no line is bad.

@@ -2,6 +2,7 @@ import ./model_file
 
 const paris = "Paris, 2027-11-02T15:00, Europe/Paris, 7D1N, 100+100"
 const tokyo = "Tokyo, 2027-11-09T15:00, +09:00, 3D100P, 120+120"
+const endings: List<Text> = ["\n", "\r\n", "\r"]
 
 fn booked(text: Str) -> List<Text> {
   parse(text).bookings.map(booking => "{booking.name} {booking.charges.price}")
@@ -25,7 +26,7 @@ test "spaces, blank lines, comments, CRLF and a byte-order mark are ignored" {
 }
 
 test "a name is any text that doesn't begin with #" {
-  name = each("Hôtel  \"du\" Nord", "東京", "Room #2", "0")
+  name = each("Hôtel  \"du\" Nord", "東京", "Room #2", "0", "A\tB", "A\u{200c}B", "\u{5d0}\u{200f}")
   expect booked(" {name}, 2027-11-02T15:00, Z, 7D1N, 5") == ["{name} 5.00"]
 }
 
@@ -95,7 +96,7 @@ test "every line is a counted room, a blank or a comment, or the first bad one i
   // Each bad line is taken out once it has been named, so that every file gets as far as its rooms.
   var file = generated
   while file.first_bad_line() is some(index) {
-    expect refusal(file.text())?.cut(':').0 == "line {index + 1}"
+    expect refusal(file.text())?.cut(':').0 == "line {file.line_number(index)}"
     _ = file.lines.remove(index)
   }
 
@@ -107,9 +108,30 @@ test "every line is a counted room, a blank or a comment, or the first bad one i
 }
 
 test "joining files gives the rooms of both" {
-  first = "{each("", "\u{feff}")}{paris}\n{each("", "# End\n")}".replace("\n", each("\n", "\r\n"))
+  first = "{each("", "\u{feff}")}{paris}\n{each("", "# End\n")}".replace("\n", each(endings))
   start = "{each("", "\u{feff}")}{each("", "\n", "# {paris}\n")}"
-  second = "{start}{paris}\n{tokyo}\n".replace("\n", each("\n", "\r\n"))
+  second = "{start}{paris}\n{tokyo}\n".replace("\n", each(endings))
   expect booked(first + second) == ["Paris 400.00", "Tokyo 240.00"]
   expect booked(second + first) == ["Paris 400.00", "Tokyo 240.00"]
+}
+
+test "LF, CRLF and CR each end one line, in any mix" {
+  text = "{paris}{each(endings)}# Japan{each(endings)} {each(endings)}{tokyo}{each(endings)}"
+  expect booked(text) == ["Paris 200.00", "Tokyo 240.00"]
+  expect refusal("{text},,,,") == "line 5: the name is empty"
+  expect refusal("\n\r\r\n\r\u{feff}\n,,,,") == "line 5: the name is empty"
+}
+
+test "any other control character or separator makes its line bad, and isn't in the message" {
+  stray = each(model_file.forbidden())
+  line =
+    each("{stray}", "{stray}{tokyo}", "Old{stray}{tokyo}", "{tokyo}{stray}", "# {stray}{tokyo}")
+  message = refusal("{paris}\n{line}\nnonsense") else "it's accepted"
+  expect message.starts_with("line 2: ") and not message.contains("{stray}")
+}
+
+test "no other character is refused in a name" (character: Char) {
+  name = "A{character}B"
+  if model_file.forbidden().has(character) or character is '\n' | '\r' | ',' | '\u{feff}' { return }
+  expect booked("{name}, 2027-11-02T15:00, Z, 7D1N, 5") == ["{name} 5.00"]
 }
