@@ -50,6 +50,7 @@ None.
 - Once any booking has closed, a total says "the rest" and never "the full price", even if that booking was free. A charge of 0.00 is always called free.
 - Every booking keeps its arrival and no-show lines in a quote, even if it has closed.
 - A trip's file is UTF-8, or it can't be read. Unicode's other spaces, such as the ideographic one, count as spaces in it too. Only a plain space can stand between an arrival's date and time.
+- The control characters are U+0000 to U+001F and U+007F to U+009F, and a message gives only the number of one. Other invisible characters, such as a joiner or a mark of direction, are part of a name.
 - Only the first `#` of a line decides whether it's a comment, so a room that's commented out with `## ` is a bad line.
 - Lines are rooms of one booking if their names match letter for letter, so `Paris` and `paris` are two. If they differ in arrival, zone or offset, the later line is the bad one.
 - A typed `--at` is refused if my clock skips it or shows it twice. `--at now` is the current minute, and works in a repeated hour too.

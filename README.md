@@ -84,9 +84,10 @@ Each line of the file is one room: name, arrival, the hotel's zone or offset, co
     Paris, 2027-11-02T15:00, Europe/Paris, 7D1N, 100+100
     Tokyo, 2027-11-09T15:00, +09:00, 3D100P, 120+120
 
-- Commas separate the five fields, with no quoting. A name is any nonempty text, and the others are read as `explain` reads them.
-- Spaces around a field, blank lines, comments and CRLF endings are ignored. So is a byte-order mark, wherever it is. Tabs and no-break spaces count as spaces.
+- Commas separate the five fields, with no quoting. The name can't be empty, and the others are read as `explain` reads them.
+- Spaces around a field, blank lines and comments are ignored. So is a byte-order mark, wherever it is. Tabs and no-break spaces count as spaces.
 - A line is a comment if its first character after any spaces is `#`. But it's a bad line if it has exactly five fields and no space directly after that `#`, since it could be meant as a room. So put a space after `#` for a comment, and don't begin a name with `#`. `#note` is a comment, and `Room #2` is a name.
+- LF, CRLF and a lone CR each end one line, in any mix, and line numbers count them so. Any other control character except a tab, or Unicode's line or paragraph separator, makes its line bad, even a comment.
 - Lines with the same name, wherever they are, are rooms of one booking. They must give the same arrival and zone or offset, letter for letter.
 - Bookings are listed in the order of their first lines.
 

@@ -64,7 +64,9 @@ table Ending | text: Str {
 pub fn forbidden() -> List<Char> {
   var all = List<Char>()
   for (first, last) in [(0, 8), (0x0b, 0x0c), (0x0e, 0x1f), (0x7f, 0x9f), (0x2028, 0x2029)] {
-    for code in first..=last { all.push(Char.of(u32(code)) else panic("that's a character")) }
+    for code in first..=last {
+      all.push(Char.of(u32(code)) else panic("that's a character"))
+    }
   }
 
   all

@@ -11,11 +11,12 @@ import ./wall_clock { WallClock }
 type Draft { arrival_text: Text, clock_text: Text, arrival: Arrival, rooms: List<Room> = [] }
 
 const byte_order_mark = "\u{feff}"
+const line_endings = ascii_set("\r\n")
 
 pub fn parse(text: Str) -> Trip {
   var drafts = Map<Text, Draft>()
-  unmarked = text.replace(byte_order_mark, "")
-  for index, line in unmarked.lines() {
+  plain = text.replace(byte_order_mark, "").replace("\r\n", "\n")
+  for index, line in plain.split_in(line_endings) {
     read_line(edit drafts, line) catch bad {
       fail BadInput { message: "line {index + 1}: {bad.message}" }
     }
@@ -34,6 +35,14 @@ pub fn parse(text: Str) -> Trip {
 }
 
 fn read_line(edit drafts: Map<Text, Draft>, line: Str) {
+  // This comes first, since trimming would take some of these for spaces.
+  for character in line.chars {
+    if is_forbidden(character) {
+      code_point = "U+{Int(character).hex(4).upper_ascii()}"
+      fail BadInput { message: "remove the control character or separator {code_point}" }
+    }
+  }
+
   content = unicode.trim(line)
   if content.is_empty() { return }
 
@@ -44,6 +53,12 @@ fn read_line(edit drafts: Map<Text, Draft>, line: Str) {
   if fields.size == 5 and not starts_with_space(after_hash) {
     fail BadInput { message: "put a space after # for a comment; a name can't begin with #" }
   }
+}
+
+// Such a character may look like the end of a line, or act on the terminal that it's printed to.
+fn is_forbidden(character: Char) -> Bool {
+  character != '\t'
+    and unicode.category(character) is :control | :line_separator | :paragraph_separator
 }
 
 fn starts_with_space(text: Str) -> Bool {

@@ -37,7 +37,8 @@ test "a # begins a comment if a space follows it, or if the line hasn't five fie
 }
 
 test "a file needs a room" {
-  expect refusal(each("", "\u{feff}", "\n \n", "# {paris}\n")) == "the file has no rooms"
+  expect refusal(each("", "\u{feff}", "\u{feff}\u{feff}", "\n \n", "# {paris}\n"))
+    == "the file has no rooms"
 }
 
 test "the first bad line is named, counting every line" {
