@@ -727,7 +727,7 @@ test "a quote after the last booking has closed has no later changes" with scena
 
 test "a quote's time is typed like an arrival, and my clock has to show it once" with scenarios {
   at = "--zone America/New_York --at"
-  twice = "your clock shows it twice, so give your --offset in place of --zone"
+  twice = "your clock shows it twice, so give now, or a time that it shows once"
   advice =
     "write now, or a single time on your clock with no offset or zone, as in 2027-03-10T15:00"
   with_tool(() => {
