@@ -745,6 +745,22 @@ test "a quote's time is typed like an arrival, and my clock has to show it once"
   })
 }
 
+// Near a change of my clock, any one offset is wrong for the deadlines on one side of it.
+test "a time that my clock skips or repeats is quoted, with no advice to use an offset" (
+  year: model_zones.Year,
+  time_of_day: model_zones.TimeOfDay,
+) with scenarios {
+  with_tool(() => {
+    for change in model_zones.changes(year) {
+      at = change.time(0, time_of_day)
+      if change.shows(at).size == 1 { continue }
+      output = run_trip(paris, "--zone {change.zone} --at {change.typed(at)}")
+      expect output.exit_code == 2 and output.stderr.contains("\"{change.typed(at)}\"")
+      expect not output.stderr.contains("offset")
+    }
+  })
+}
+
 test "now is the current minute, even in an hour that my clock repeats" with scenarios {
   second_time = time.parse("2027-11-07T01:30:45-05:00") else panic("that's a time")
   with_tool(() => {

@@ -122,7 +122,7 @@ fn Trip.quoted_moment(self) -> Int? {
   problem = match @mine.shows(time) {
     [only] => return only
     [] => "your clock skips it"
-    else => "your clock shows it twice, so give your --offset in place of --zone"
+    else => "your clock shows it twice, so give now, or a time that it shows once"
   }
 
   fail Refusal { message: "can't use the time \"{@mine.typed(time)}\": {problem}" }
