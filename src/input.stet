@@ -66,7 +66,7 @@ pub fn read_moment(text: Str, mine: WallClock) -> Moment {
 
   problem = match mine.to_moment(local) {
     :unique(moment) => return moment
-    :ambiguous(_, _) => "your clock shows it twice, so give your --offset in place of --zone"
+    :ambiguous(_, _) => "your clock shows it twice, so give now, or a time that it shows once"
     :skipped(_, _) => "your clock skips it"
   }
 
