@@ -860,6 +860,46 @@ test "a line separator or an ESC makes its line bad, and isn't printed" with sce
   })
 }
 
+test "a name that's spelled in two ways is one booking, printed the first way" with scenarios {
+  rooms = """
+    H\u{f4}tel Roma, 2027-06-10T14:00, Europe/Rome, 3D50P, 100
+    Hotel Roma, 2027-06-11T14:00, Europe/Rome, 1D1N, 70
+    Ho\u{302}tel\u{a0} Roma, 2027-06-10T14:00, Europe/Rome, 3D1N, 80+90
+    """
+  with_tool(() => {
+    expect run_trip(rooms, "--zone Europe/Rome --at 2027-06-08T09:00") == printed("""
+      The trip costs 340.00. Times are yours (Europe/Rome), or the hotel's after its name.
+      H\u{f4}tel Roma: arrival is on Thursday 10 June 2027 at 14:00 (UTC+02:00). The stay costs 270.00.
+      Hotel Roma: arrival is on Friday 11 June 2027 at 14:00 (UTC+02:00). The stay costs 70.00.
+
+      On Tuesday 8 June 2027 at 09:00 (UTC+02:00), cancelling costs 130.00.
+        H\u{f4}tel Roma: cancelling costs 130.00.
+        Hotel Roma: cancelling is free.
+      From Thursday 10 June 2027 at 14:00 (UTC+02:00), cancelling costs 200.00.
+        Hotel Roma: from Thursday 10 June 2027 at 14:00 (UTC+02:00), cancelling costs 70.00, the full price.
+      From Friday 11 June 2027 at 00:00 (UTC+02:00), cancelling the rest costs 70.00.
+        H\u{f4}tel Roma: from Friday 11 June 2027 at 00:00 (UTC+02:00), it's too late to cancel.
+      From Saturday 12 June 2027 at 00:00 (UTC+02:00), it's too late to cancel.
+        Hotel Roma: from Saturday 12 June 2027 at 00:00 (UTC+02:00), it's too late to cancel.
+
+      H\u{f4}tel Roma: not showing up costs 130.00.
+      Hotel Roma: not showing up costs 70.00, the full price.
+      """)
+  })
+}
+
+test "a name that's spelled in two ways can't have two arrivals" with scenarios {
+  rooms = """
+    Hotel Roma, 2027-06-10T14:00, Europe/Rome, 3D50P, 100
+    Hotel\u{a0}Roma, 2027-06-11T14:00, Europe/Rome, 3D50P, 100
+    """
+  advice = `every room of "Hotel Roma" needs the same arrival and zone or offset`
+  with_tool(() => {
+    expect run_trip(rooms, "--zone Europe/Rome")
+      == refused("line 2: {advice}: 2027-06-10T14:00, Europe/Rome")
+  })
+}
+
 test "trip matches the model where the clocks change, and at the ends of the calendar" (
   plan: model_trip.Plan,
 ) with scenarios {
