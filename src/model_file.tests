@@ -10,20 +10,40 @@ table Space       | text: Str {
 
 fn spaces(run: [Space]) -> Text { run.map(space => space.text).join("") }
 
-table Hotel | written: Str {
-  paris     | "Paris"
-  numbered  | "Room #2"
+// Two of these are one name just if they have the same `hotel`, whatever spaces stand for the _.
+pub table Spelling | hotel: Int | written: Str {
+  plain            | 1          | "Hotel_Roma"
+  lower_case       | 2          | "hotel_Roma"
+  one_word         | 3          | "HotelRoma"
+  cyrillic_o       | 4          | "H\u{43e}tel_Roma"
+  full_width_h     | 5          | "\u{ff28}otel_Roma"
+  zero_width_space | 6          | "Hotel\u{200b}_Roma"
+  accent_composed  | 7          | "H\u{f4}tel_Roma"
+  accent_apart     | 7          | "Ho\u{302}tel_Roma"
+  marks_composed   | 8          | "H\u{1ed9}i_An_Inn"
+  marks_apart      | 8          | "Ho\u{323}\u{302}i_An_Inn"
+  marks_swapped    | 8          | "Ho\u{302}\u{323}i_An_Inn"
+  ring             | 9          | "\u{c5}re_#2"
+  angstrom_sign    | 9          | "\u{212b}re_#2"
+  hangul_syllable  | 10         | "\u{d55c}"
+  hangul_letters   | 10         | "\u{1112}\u{1161}\u{11ab}"
 }
+
+type Gap = List<Space> where it.size > 0
 
 // Most rooms arrive on the same day, so that a booking usually gets several.
 type Day = Int where 0 <= it <= 5
-data Room { hotel: Hotel, day: Day, price: u8 }
+data Room { spelling: Spelling, gap: Gap, day: Day, price: u8 }
+
+fn Room.name(self) -> Text { @spelling.written.replace("_", spaces(@gap)) }
+
+fn Room.is_with(self, other: Room) -> Bool { @spelling.hotel == other.spelling.hotel }
 
 fn Room.arrival(self) -> Str {
   if @day == 5 { "2027-11-03T15:00" } else { "2027-11-02T15:00" }
 }
 
-fn Room.text(self) -> Text { "{@hotel.written}, {@arrival()}, Z, 7D1N, {@price}" }
+fn Room.text(self) -> Text { "{@name()}, {@arrival()}, Z, 7D1N, {@price}" }
 
 // None of these is a room, or begins with a space.
 table Remark  | text: Str               | has_five_fields: Bool {
@@ -131,7 +151,7 @@ pub fn File.first_bad_line(self) -> Int? {
   for index, line in @lines {
     if line.is_bad() { return index }
     :room(room) = line.content else continue
-    if earlier.any(other => other.hotel == room.hotel and other.arrival() != room.arrival()) {
+    if earlier.any(other => room.is_with(other) and other.arrival() != room.arrival()) {
       return index
     }
 
@@ -156,9 +176,9 @@ pub fn File.bookings(self) -> List<Text> {
   rooms = @lines.filter_map(line => if line.content is :room(room) { some(room) } else { none })
   var bookings = List<Text>()
   for index, room in rooms {
-    if rooms[..index].any(other => other.hotel == room.hotel) { continue }
-    price = rooms.filter(other => other.hotel == room.hotel).sum(other => Int(other.price))
-    bookings.push("{room.hotel.written} {price}.00")
+    if rooms[..index].any(other => room.is_with(other)) { continue }
+    price = rooms.filter(other => room.is_with(other)).sum(other => Int(other.price))
+    bookings.push("{room.name()} {price}.00")
   }
 
   bookings

@@ -136,3 +136,18 @@ test "no other character is refused in a name" (character: Char) {
   if model_file.forbidden().has(character) or character is '\n' | '\r' | ',' | '\u{feff}' { return }
   expect booked("{name}, 2027-11-02T15:00, Z, 7D1N, 5") == ["{name} 5.00"]
 }
+
+test "names match just if they differ only in their spaces, or in equivalent spellings" {
+  (first, second) = (each(model_file.Spelling.all), each(model_file.Spelling.all))
+  name = first.written.replace("_", each(" ", "\u{a0}\t"))
+  other = second.written.replace("_", each(" ", "  ", "\t", "\u{a0}", "\u{202f} \u{2001}"))
+  rooms = "{name}, 2027-11-02T15:00, Z, 7D1N, 1\n{other}, 2027-11-02T15:00, Z, 7D1N, 2\n"
+  mistyped = rooms.replace_first("11-02", "11-03")
+  if first.hotel == second.hotel {
+    advice = "every room of \"{name}\" needs the same arrival and zone or offset"
+    expect booked(rooms) == ["{name} 3.00"]
+    expect refusal(mistyped) == "line 2: {advice}: 2027-11-03T15:00, Z"
+  } else {
+    expect booked(each(rooms, mistyped)) == ["{name} 1.00", "{other} 2.00"]
+  }
+}
