@@ -52,6 +52,6 @@ None.
 - A trip's file is UTF-8, or it can't be read. Unicode's other spaces, such as the ideographic one, count as spaces in it too. Only a plain space can stand between an arrival's date and time.
 - The control characters are U+0000 to U+001F and U+007F to U+009F, and a message gives only the number of one. Other invisible characters, such as a joiner or a mark of direction, are part of a name.
 - Only the first `#` of a line decides whether it's a comment, so a room that's commented out with `## ` is a bad line.
-- Lines are rooms of one booking if their names match letter for letter, so `Paris` and `paris` are two. If they differ in arrival, zone or offset, the later line is the bad one.
+- If two rooms of one booking differ in arrival, zone or offset, the later line is the bad one. The message spells the name as the booking's first line does.
 - A typed `--at` is refused if my clock skips it or shows it twice. The message never advises an offset, which would be wrong for my clock on one side of the change. `--at now` is the current minute, and works in a repeated hour too.
 - `trip` refuses a time outside the years 0 to 9999 only if it would print it, on either clock. So a quote can be given after a deadline that's before the year 0.

@@ -89,6 +89,8 @@ Each line of the file is one room: name, arrival, the hotel's zone or offset, co
 - A line is a comment if its first character after any spaces is `#`. But it's a bad line if it has exactly five fields and no space directly after that `#`, since it could be meant as a room. So put a space after `#` for a comment, and don't begin a name with `#`. `#note` is a comment, and `Room #2` is a name.
 - LF, CRLF and a lone CR each end one line, in any mix, and line numbers count them so. Any other control character except a tab, or Unicode's line or paragraph separator, makes its line bad, even a comment.
 - Lines with the same name, wherever they are, are rooms of one booking. They must give the same arrival and zone or offset, letter for letter.
+- Names are the same if they differ only in the kind or number of spaces between words, or in spellings that Unicode calls canonically equivalent, such as `ô` as one character or two. The name is printed as its first line spells it.
+- All else counts, including case and accents. So names that look alike in other ways, as with a Latin and a Cyrillic `o`, are separate bookings.
 - Bookings are listed in the order of their first lines.
 
 A booking closes at the first moment when its hotel's clock is past the arrival's date. It has then been used or missed, and leaves the total.

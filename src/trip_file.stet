@@ -7,8 +7,14 @@ import ./timeline { Room }
 import ./trip { Trip }
 import ./wall_clock { WallClock }
 
-// A booking's rooms so far, with the arrival and the zone or offset that its first line gave.
-type Draft { arrival_text: Text, clock_text: Text, arrival: Arrival, rooms: List<Room> = [] }
+// A booking's rooms so far, with the name, arrival and zone or offset that its first line gave.
+type Draft {
+  name: Text,
+  arrival_text: Text,
+  clock_text: Text,
+  arrival: Arrival,
+  rooms: List<Room> = [],
+}
 
 const byte_order_mark = "\u{feff}"
 const line_endings = ascii_set("\r\n")
@@ -25,8 +31,8 @@ pub fn parse(text: Str) -> Trip {
   if drafts.is_empty() { fail BadInput { message: "the file has no rooms" } }
 
   too_large = BadInput { message: "the trip's prices are too large to add up" }
-  bookings = drafts.map((name, draft) => Booking {
-    name,
+  bookings = drafts.map((_, draft) => Booking {
+    name: draft.name,
     arrival: draft.arrival,
     charges: timeline.merge(draft.rooms) else fail too_large,
   })
@@ -73,7 +79,8 @@ fn add_room(edit drafts: Map<Text, Draft>, fields: [Str]) {
 
   if name.is_empty() { fail BadInput { message: "the name is empty" } }
 
-  edit draft = drafts.get_or_insert_by(name, () => Draft {
+  edit draft = drafts.get_or_insert_by(booking_key(name), () => Draft {
+    name,
     arrival_text,
     clock_text,
     arrival: input.read_arrival(arrival_text, read_clock(clock_text)),
@@ -82,12 +89,15 @@ fn add_room(edit drafts: Map<Text, Draft>, fields: [Str]) {
   if draft.arrival_text != arrival_text or draft.clock_text != clock_text {
     first = "{draft.arrival_text}, {draft.clock_text}"
     fail BadInput {
-      message: "every room of \"{name}\" needs the same arrival and zone or offset: {first}",
+      message: "every room of \"{draft.name}\" needs the same arrival and zone or offset: {first}",
     }
   }
 
   draft.rooms.push(Room { policy: input.read_policy(code), stay: input.read_stay(prices) })
 }
+
+// Names with the same key are one booking. `unicode.name_key` won't do, since it ignores case.
+fn booking_key(name: Str) -> Text { unicode.nfc(unicode.words(name).join(" ")) }
 
 fn read_clock(text: Str) -> WallClock {
   if wall_clock.parse_offset(text) is some(minutes) { return :fixed(minutes) }
