@@ -71,3 +71,20 @@ echo "Inn, 2027-03-10T15:00, Europe/Paris, $code, $prices" >> trip.txt
 "$PROGRAM" trip trip.txt --offset +05:30 > out
 test "$(grep -c '^From' out)" = 10001
 grep -qxF 'Inn: not showing up costs 225250.00.' out
+
+# These are 200,000 rooms of one booking, from joined files with every line ending and two spellings.
+LC_ALL=C awk 'BEGIN {
+  split("\n,\r\n,\r", endings, ",")
+  split("H\303\264tel Roma,Ho\314\202tel\302\240\tRoma", names, ",")
+  for (i = 0; i < 200000; i++) {
+    room = names[1 + i % 2] ", 2027-03-10T15:00, Z, 3D50P, 10.01" endings[1 + i % 3]
+    printf "\357\273\277 # %s%s", room, room
+  }
+}' > trip.txt
+
+"$PROGRAM" trip trip.txt --offset Z > out
+test "$(grep -c 'not showing up' out)" = 1
+grep -qxF 'Hôtel Roma: not showing up costs 1002000.00.' out
+
+printf '# \033\n' >> trip.txt
+"$PROGRAM" trip trip.txt --offset Z 2>&1 | grep -qF 'line 400001: '
