@@ -1,7 +1,8 @@
 # Notes
 
 ## Open questions
-None.
+- Should a file that isn't UTF-8 have its first bad line named, by rule 13? Today it's refused whole, as a file that can't be read.
+- Should an invisible character that isn't a space, a control character or a byte-order mark count? Today it does, so a zero-width space before `# ` turns a room that's commented out into a booking, which is charged.
 
 ## Rules that must always hold
 1. I'm told what the code says for the moment at which I cancel, exact to the cent.

@@ -174,10 +174,12 @@ The proofs cover how codes and prices are read, and how charges and deadlines ar
 - Finding a zone by its name, and refusing a name without a slash. The zones' rules are IANA's, and are only tested for a few places.
 - The wording: the dates, offsets and amounts as they're printed, "Before" and "From", "the full price", which of two charges is called the first, the sentence for each verdict, and the messages for bad input.
 - The command line: needing exactly one of `--zone` and `--offset`, splitting the prices at `+`, passing each code and its prices to the proved parts, and printing the lines.
-- In a trip: reading the file and gathering its rooms into bookings, naming the first bad line, listing bookings in order and only when they change, the arrival and no-show lines, "the rest" and `--at now`.
+- In a trip: reading the file, with its line endings, comments, byte-order marks and control characters, matching names to gather its rooms into bookings, naming the first bad line, listing bookings in order and only when they change, the arrival and no-show lines, "the rest" and `--at now`.
 - That a normal form is in capitals, has no leading zeros, gives an amount two decimals and ends with `NS`.
 - That codes without an amount give the same answers as they did before there were amounts.
 
 Besides examples, the tests run all four commands on generated input, against a model that shares no code with the program and has its own calendar. Codes are typed in any order and case, with repeats and leading zeros. They mix all three penalties, and an amount has up to two decimals and may be above the stay's price. Arrivals are in the years 0 to 9999, with any offset for the hotel, and deadlines are up to 10,000 years out. With `--zone`, arrivals are within a week of twelve changes of the clocks, whose rules the model has written out, and which include jumps of half an hour and of a whole day. The model gives the whole output of `explain` and `compare`, and prices what `normalize` prints beside the code that was typed. Its stays have at most four nights, each under 656.00, and its amounts are at most 3,000.00, so larger ones are only tested by examples and by test/large.sh.
 
 The model also gives the whole output of `trip`, with and without a typed `--at`, for up to four bookings of up to three rooms. Those are within a week of the same twelve changes, or of either end of the calendar. Each of their clocks is that one zone or a fixed offset, so trips across several zones are only tested by examples.
+
+Another model builds trip files from rooms, blanks, comments and bad lines, with any mix of line endings, five kinds of space, and byte-order marks and control characters anywhere. It gives the first bad line, and each booking's name and price. Its names are 15 spellings of 10 names, and every pair of those is tried too.
