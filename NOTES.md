@@ -1,9 +1,5 @@
 # Notes
 
-## Open questions
-- Should a file that isn't UTF-8 have its first bad line named, by rule 13? Today it's refused whole, as a file that can't be read.
-- Should an invisible character that isn't a space, a control character or a byte-order mark count? Today it does, so a zero-width space before `# ` turns a room that's commented out into a booking, which is charged.
-
 ## Rules that must always hold
 1. I'm told what the code says for the moment at which I cancel, exact to the cent.
 2. I'm never charged more than the price of my stay, or less than nothing.
@@ -17,7 +13,7 @@
 10. My time and the hotel's beneath it name the same moment. My clock never changes a charge, or when it begins.
 11. An amount in a code is read and written to the exact cent.
 12. A code with only `N` and `P` penalties gives the same answers as it did before there were amounts.
-13. Every line of my trip's file is a counted room, a blank or a comment, or the file is refused, naming the first bad line.
+13. Every line of my trip's file is a counted room, a blank or a comment, or the file is refused. If it's UTF-8, the refusal names the first bad line.
 14. Joining files that each end in a line ending gives the rooms of both, whatever their endings and byte-order marks.
 
 ## Other rules

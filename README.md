@@ -128,6 +128,15 @@ For a quote, add `--at now`, or `--at` and a time on your clock that's typed lik
 ## Bad input
 On bad input, each command prints only a message on standard error, and exits with 2.
 
+## Limits
+- Prices have no currency. They're added up as they are, so all those of one stay or trip must be in the same one, and nothing warns you if they aren't.
+- A code is taken at its word. `NS100P` is free to cancel at any time, even after the arrival. A later term can cost less than an earlier one: on a stay of one night, `14D1N_3D50P` asks for the whole price from 14 days out, and for half from 3 days.
+- A closed booking's no-show charge is in no total, so "cancelling the rest" leaves out what you may owe for a stay that you missed.
+- `Etc/GMT+9` means UTC-09:00, since IANA's fixed zones have their signs reversed. For nine hours ahead of UTC, give the offset `+09:00`.
+- A file that's cut short in its last price can't be told from a whole one. If `120+120` is cut to `120+1`, the stay costs 121.00.
+- A file that isn't UTF-8 is refused whole, with no line number.
+- An invisible character that isn't a space, a control character or a byte-order mark is part of a name. So a zero-width space before `# ` leaves a room counted, though it looks commented out.
+
 ## What's proved
 The proofs cover how codes and prices are read, and how charges and deadlines are worked out. The rules below, apart from the one on crashes, leave three things to the tests:
 - **Other input.** The proofs start once the command line, its times and offsets, and a trip's file have been read.
