@@ -5,11 +5,11 @@
 Build it with `stet release -o out/cancellation`.
 
 ## Codes
-A code is a list of terms joined by `_`, in any order and in either case.
+A code is a list of terms joined by `_`, in any order and in either case, and a term may be repeated.
 
 | Term | Meaning |
 |-|-|
-| `14D1N` | From 14 days before the arrival, cancelling costs the first night. |
+| `14D1N` | From 14 days before the arrival, cancelling costs the first night. `2N` would be the first two, even if their prices differ. |
 | `3D50P` | From 3 days before the arrival, it costs 50 percent of the stay instead. |
 | `3D150A` | From 3 days before the arrival, it costs a fixed 150.00 for the room's whole stay, or the room's price if that's less. |
 | `NS100P` | Not showing up costs the whole stay. Without an `NS` term, it costs the same as the term nearest to the arrival. |
@@ -32,7 +32,7 @@ Give the arrival in the hotel's time, the hotel's zone or its offset from UTC, a
     From Sunday 7 March 2027 at 15:00, cancelling costs 185.25.
     Not showing up costs 370.50, the full price.
 
-Repeat `--room` to see what it costs to cancel all the rooms together.
+Repeat `--room` to see what it costs to cancel all the rooms together. They share the hotel and the arrival, and each has its own code, prices and number of nights.
 
     $ out/cancellation explain --arrival 2027-03-10T15:00 --offset +09:00 --room 14D1N 120+120 --room 7D25P_NS100P 90+90
     Arrival is on Wednesday 10 March 2027 at 15:00. All times are the hotel's (UTC+09:00).
