@@ -2,7 +2,8 @@
 import time
 import server/scenarios { CommandResult, move_clock, run_command, write_file }
 import ./model
-import ./model_calendar { AtHotel }
+import ./model_calendar
+import ./model_stay
 import ./model_trip
 import ./model_zones
 
@@ -12,6 +13,11 @@ fn printed(lines: Str) -> CommandResult { CommandResult { stdout: "{lines}\n" } 
 
 fn refused(message: Str) -> CommandResult {
   CommandResult { exit_code: 2, stderr: "cancellation: {message}\n" }
+}
+
+// What a command should do, given a model's report or its refusal.
+fn as_modeled(report: fn() -> Text fails model.Refusal) -> CommandResult {
+  printed(report()) catch refusal { refused(refusal.message) }
 }
 
 test "normalize prints a line for each code" with scenarios {
@@ -357,22 +363,6 @@ test "compare ends with its verdict" with scenarios {
   })
 }
 
-fn expected_explanation(
-  arrival: any AtHotel,
-  rooms: [(model.Code, model.Prices)],
-) -> CommandResult {
-  total = rooms.sum(((_, prices)) => prices.total())
-  report = model.report(arrival, rooms.map(((terms, _)) => terms), total, event => {
-    cents = rooms.sum(((terms, prices)) => model.charge(terms, prices, event))
-    if cents == 0 { return "is free" }
-    "costs {model.amount(cents)}{if cents == total { ", the full price" } else { "" }}"
-  }) catch refusal {
-    return refused(refusal.message)
-  }
-
-  printed(report)
-}
-
 test "explain matches the model" (
   arrival: model_calendar.Arrival,
   first: (model.Code, model.Prices),
@@ -384,38 +374,8 @@ test "explain matches the model" (
     rooms.map(((terms, prices)) => "--room {terms.argument()} {prices.argument()}").join(" ")
   with_tool(() => {
     expect run_command("explain {arrival.options()} {arguments}")
-      == expected_explanation(arrival, rooms)
+      == as_modeled(() => model_stay.explanation(arrival, rooms))
   })
-}
-
-fn expected_comparison(
-  arrival: any AtHotel,
-  first: model.Code,
-  second: model.Code,
-  prices: model.Prices,
-) -> CommandResult {
-  var costs_less = false, costs_more = false
-  report = model.report(arrival, [first, second], prices.total(), event => {
-    a = model.charge(first, prices, event)
-    b = model.charge(second, prices, event)
-    if a == b {
-      return if a == 0 { "is free under both" } else { "costs {model.amount(a)} under both" }
-    }
-
-    if a < b { costs_less = true } else { costs_more = true }
-    "costs {model.amount(a)} under the first and {model.amount(b)} under the second"
-  }) catch refusal {
-    return refused(refusal.message)
-  }
-
-  verdict = match (costs_less, costs_more) {
-    (false, false) => "The two policies always cost the same for this stay."
-    (true, false) => "The first policy is more generous for this stay."
-    (false, true) => "The second policy is more generous for this stay."
-    (true, true) => "Neither policy is more generous for this stay: each sometimes costs less."
-  }
-
-  printed("{report}\n\n{verdict}")
 }
 
 test "compare matches the model" (
@@ -428,7 +388,7 @@ test "compare matches the model" (
   arguments = "{first.argument()} {second.argument()} --prices {prices.argument()}"
   with_tool(() => {
     expect run_command("compare {arrival.options()} {arguments}")
-      == expected_comparison(arrival, first, second, prices)
+      == as_modeled(() => model_stay.comparison(arrival, first, second, prices))
   })
 }
 
@@ -446,9 +406,9 @@ test "explain and compare match the model where the clocks change" (
   with_tool(() => {
     for arrival in timing.arrivals() {
       expect run_command("explain {arrival.options()} {in_rooms}")
-        == expected_explanation(arrival, rooms)
+        == as_modeled(() => model_stay.explanation(arrival, rooms))
       expect run_command("compare {arrival.options()} {compared}")
-        == expected_comparison(arrival, first, second, prices)
+        == as_modeled(() => model_stay.comparison(arrival, first, second, prices))
     }
   })
 }
@@ -905,8 +865,7 @@ test "trip matches the model where the clocks change, and at the ends of the cal
 ) with scenarios {
   with_tool(() => {
     for trip in plan.trips() {
-      expected = printed(trip.report()) catch refusal { refused(refusal.message) }
-      expect run_trip(trip.file(), trip.options()) == expected
+      expect run_trip(trip.file(), trip.options()) == as_modeled(() => trip.report())
     }
   })
 }

@@ -1,11 +1,10 @@
-// A slow model of the program, which works out each day's charge from scratch in whole cents. It
-// shares no code with the program.
+// A slow model of codes and prices, which works out each day's charge from scratch in whole cents.
+// It and the other model_ files share no code with the program.
 import random
-import ./model_calendar { AtHotel }
 
-const furthest_deadline = 3_652_424
+pub const furthest_deadline = 3_652_424
 
-type Day = Int where 0 <= it <= furthest_deadline
+pub type Day = Int where 0 <= it <= furthest_deadline
 
 // These ranges are small, so that charges often tie.
 type NightCount = Int where 0 <= it <= 5
@@ -161,7 +160,7 @@ fn read_number(digits: Str) -> Int? {
   if "{number}" == digits { number } else { none }
 }
 
-fn deadlines(codes: [Code]) -> List<Day> {
+pub fn deadlines(codes: [Code]) -> List<Day> {
   Set.of(codes.flat_map(code => code.fees.keys())).keys().sorted().reversed()
 }
 
@@ -172,40 +171,3 @@ pub fn events(codes: [Code]) -> List<Event> {
 
 // Why the program should print nothing but this message.
 pub data Refusal { message: Text }
-
-// The expected output, which has a line for each deadline at which `describe` says something new.
-pub fn report(
-  arrival: any AtHotel,
-  codes: [Code],
-  total: Int,
-  describe: fn(Event) -> Text,
-) -> Text {
-  if arrival.refusal() is some(message) { fail Refusal { message } }
-  arrives = arrival.shown(0) else panic("an arrival is in the years 0 to 9999")
-  var opening = "At any time", changes = ""
-  var so_far = describe(:cancel(furthest_deadline + 1))
-  for day in deadlines(codes) {
-    // Nobody can cancel between two deadlines that are the same moment.
-    if day > 0
-        and deadlines(codes).has(Day(day - 1))
-        and arrival.shown(day) is some(start)
-        and arrival.shown(day - 1) == start {
-      continue
-    }
-
-    if describe(:cancel(day)) == so_far { continue }
-    so_far = describe(:cancel(day))
-    date = arrival.shown(day)
-      else fail Refusal { message: "the deadline {day}D is before the year 0" }
-    if changes.is_empty() { opening = "Before {date}" }
-    changes += "From {date}, cancelling {describe(:cancel(day))}.\n"
-  }
-
-  """
-    Arrival is on {arrives}. All times are the hotel's ({arrival.clock_name()}).
-    The stay costs {amount(total)}.
-
-    {opening}, cancelling {describe(:cancel(furthest_deadline + 1))}.
-    {changes}Not showing up {describe(:no_show)}.
-    """
-}
