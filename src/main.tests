@@ -6,6 +6,7 @@ import ./model_calendar
 import ./model_stay
 import ./model_trip
 import ./model_zones
+import ./samples { paris, tokyo }
 
 fn with_tool(scene: fn()) { scenarios.run(main, autostart: false, scene) }
 
@@ -437,8 +438,6 @@ fn run_trip(rooms: [u8], options: Str) -> CommandResult {
   run_command("trip trip.txt {options}")
 }
 
-const paris = "Paris, 2027-11-02T15:00, Europe/Paris, 7D1N, 100+100"
-const tokyo = "Tokyo, 2027-11-09T15:00, +09:00, 3D100P, 120+120"
 const paris_and_tokyo = "{paris}\n{tokyo}"
 
 test "trip gives one timeline on my clock, with each hotel's time beneath" with scenarios {

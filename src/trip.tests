@@ -1,22 +1,12 @@
 import time
 import zone
-import ./input
-import ./timeline { Room }
-
-fn booked(arrives: Str, offset: Text, code: Str, prices: Str) -> Booking {
-  room = Room { policy: input.read_policy(code), stay: input.read_stay(prices) }
-  Booking {
-    name: "Hotel",
-    arrival: input.read_arrival(arrives, input.read_clock(none, offset)),
-    charges: room.timeline(),
-  }
-}
+import ./samples { book_room }
 
 // The second hotel is an hour ahead. On 7 May one charge falls just as the other rises.
 fn two_hotels() -> Trip {
   Trip.of([
-    booked("2027-05-10T14:00", "Z", "7D1N_3D50P", "100"),
-    booked("2027-05-10T15:00", "+01:00", "3D50P_1D100P", "100"),
+    book_room("2027-05-10T14:00", "Z", "7D1N_3D50P", "100"),
+    book_room("2027-05-10T15:00", "+01:00", "3D50P_1D100P", "100"),
   ]) else panic("the prices are small")
 }
 
@@ -42,10 +32,10 @@ test "a quote has every booking's state, and a closed one leaves the total" {
 }
 
 test "a trip's price has to fit, and then so does every total" {
-  nearly_all = booked("2027-05-10T14:00", "Z", "7D100P_3D99P", "92233720368547758.06")
-  expect Trip.of([nearly_all, booked("2027-05-10T14:00", "Z", "7D1N", "0.02")]) is none
+  nearly_all = book_room("2027-05-10T14:00", "Z", "7D100P_3D99P", "92233720368547758.06")
+  expect Trip.of([nearly_all, book_room("2027-05-10T14:00", "Z", "7D1N", "0.02")]) is none
 
-  largest = Trip.of([nearly_all, booked("2027-05-10T14:00", "Z", "7D1N", "0.01")])
+  largest = Trip.of([nearly_all, book_room("2027-05-10T14:00", "Z", "7D1N", "0.01")])
     else panic("it just fits")
   expect largest.turns()[0].total.charge == 92233720368547758.07
 }

@@ -1,10 +1,9 @@
 import ./model_file
+import ./samples { paris, tokyo }
 
-const paris = "Paris, 2027-11-02T15:00, Europe/Paris, 7D1N, 100+100"
-const tokyo = "Tokyo, 2027-11-09T15:00, +09:00, 3D100P, 120+120"
 const endings: List<Text> = ["\n", "\r\n", "\r"]
 
-fn booked(text: Str) -> List<Text> {
+fn names_and_prices(text: Str) -> List<Text> {
   parse(text).bookings.map(booking => "{booking.name} {booking.charges.price}")
 }
 
@@ -14,26 +13,28 @@ fn refusal(text: Str) -> Text? {
 }
 
 test "lines with one name are one booking, in the place of its first line" {
-  expect booked("{tokyo}\n{paris}\n{tokyo}") == ["Tokyo 480.00", "Paris 200.00"]
-  expect booked("{paris}\nparis, 2027-11-03T15:00, Z, 7D1N, 5") == ["Paris 200.00", "paris 5.00"]
+  expect names_and_prices("{tokyo}\n{paris}\n{tokyo}") == ["Tokyo 480.00", "Paris 200.00"]
+  expect names_and_prices("{paris}\nparis, 2027-11-03T15:00, Z, 7D1N, 5")
+    == ["Paris 200.00", "paris 5.00"]
 }
 
 test "spaces, blank lines, comments, CRLF and a byte-order mark are ignored" {
   spaced = paris.replace(", ", each(",", "  ,  ", "\t,\t", "\u{a0},\u{a0}"))
-  expect booked("\u{feff}# Rooms, so far\r\n\r\n \t\r\n {spaced} \r\n# {tokyo}\r\n{paris}")
-    == ["Paris 400.00"]
-  expect booked("\u{feff}{paris}\n{paris}\n") == ["Paris 400.00"]
+  expect names_and_prices(
+    "\u{feff}# Rooms, so far\r\n\r\n \t\r\n {spaced} \r\n# {tokyo}\r\n{paris}"
+  ) == ["Paris 400.00"]
+  expect names_and_prices("\u{feff}{paris}\n{paris}\n") == ["Paris 400.00"]
 }
 
-test "a name is any text that doesn't begin with #" {
+test "a name may have any script, quotes, inner spaces, invisible marks or a later #" {
   name = each("Hôtel  \"du\" Nord", "東京", "Room #2", "0", "A\tB", "A\u{200c}B", "\u{5d0}\u{200f}")
-  expect booked(" {name}, 2027-11-02T15:00, Z, 7D1N, 5") == ["{name} 5.00"]
+  expect names_and_prices(" {name}, 2027-11-02T15:00, Z, 7D1N, 5") == ["{name} 5.00"]
 }
 
 test "a # begins a comment if a space follows it, or if the line hasn't five fields" {
   space = each(" ", "\t", "\u{a0}")
   comment = each("#", "#note", "# Rome", "#a,b,c,d", "#{tokyo},", "#{space}{tokyo}")
-  expect booked("{paris}\n{each("", space)}{comment}") == ["Paris 200.00"]
+  expect names_and_prices("{paris}\n{each("", space)}{comment}") == ["Paris 200.00"]
 }
 
 test "a file needs a room" {
@@ -104,7 +105,7 @@ test "every line is a counted room, a blank or a comment, or the first bad one i
   if file.bookings().is_empty() {
     expect refusal(file.text()) == "the file has no rooms"
   } else {
-    expect booked(file.text()) == file.bookings()
+    expect names_and_prices(file.text()) == file.bookings()
   }
 }
 
@@ -112,13 +113,13 @@ test "joining files gives the rooms of both" {
   first = "{each("", "\u{feff}")}{paris}\n{each("", "# End\n")}".replace("\n", each(endings))
   start = "{each("", "\u{feff}")}{each("", "\n", "# {paris}\n")}"
   second = "{start}{paris}\n{tokyo}\n".replace("\n", each(endings))
-  expect booked(first + second) == ["Paris 400.00", "Tokyo 240.00"]
-  expect booked(second + first) == ["Paris 400.00", "Tokyo 240.00"]
+  expect names_and_prices(first + second) == ["Paris 400.00", "Tokyo 240.00"]
+  expect names_and_prices(second + first) == ["Paris 400.00", "Tokyo 240.00"]
 }
 
 test "LF, CRLF and CR each end one line, in any mix" {
   text = "{paris}{each(endings)}# Japan{each(endings)} {each(endings)}{tokyo}{each(endings)}"
-  expect booked(text) == ["Paris 200.00", "Tokyo 240.00"]
+  expect names_and_prices(text) == ["Paris 200.00", "Tokyo 240.00"]
   expect refusal("{text},,,,") == "line 5: the name is empty"
   expect refusal("\n\r\r\n\r\u{feff}\n,,,,") == "line 5: the name is empty"
 }
@@ -134,7 +135,7 @@ test "any other control character or separator makes its line bad, and isn't in 
 test "no other character is refused in a name" (character: Char) {
   name = "A{character}B"
   if model_file.forbidden().has(character) or character is '\n' | '\r' | ',' | '\u{feff}' { return }
-  expect booked("{name}, 2027-11-02T15:00, Z, 7D1N, 5") == ["{name} 5.00"]
+  expect names_and_prices("{name}, 2027-11-02T15:00, Z, 7D1N, 5") == ["{name} 5.00"]
 }
 
 test "names match just if they differ only in their spaces, or in equivalent spellings" {
@@ -145,9 +146,9 @@ test "names match just if they differ only in their spaces, or in equivalent spe
   mistyped = rooms.replace_first("11-02", "11-03")
   if first.hotel == second.hotel {
     advice = "every room of \"{name}\" needs the same arrival and zone or offset"
-    expect booked(rooms) == ["{name} 3.00"]
+    expect names_and_prices(rooms) == ["{name} 3.00"]
     expect refusal(mistyped) == "line 2: {advice}: 2027-11-03T15:00, Z"
   } else {
-    expect booked(each(rooms, mistyped)) == ["{name} 1.00", "{other} 2.00"]
+    expect names_and_prices(each(rooms, mistyped)) == ["{name} 1.00", "{other} 2.00"]
   }
 }

@@ -1,0 +1,24 @@
+// Rooms and bookings that several files of tests use.
+import ./booking { Booking }
+import ./input
+import ./timeline { Room }
+
+// These are lines of a trip's file.
+pub const paris = "Paris, 2027-11-02T15:00, Europe/Paris, 7D1N, 100+100"
+pub const tokyo = "Tokyo, 2027-11-09T15:00, +09:00, 3D100P, 120+120"
+
+pub fn book_room(
+  arrives: Str,
+  zone_or_offset: Text,
+  code: Str,
+  prices: Str = "100+100",
+) -> Booking {
+  clock = if zone_or_offset.has('/') {
+    input.read_clock(zone_or_offset, none)
+  } else {
+    input.read_clock(none, zone_or_offset)
+  }
+
+  room = Room { policy: input.read_policy(code), stay: input.read_stay(prices) }
+  Booking { name: "Hotel", arrival: input.read_arrival(arrives, clock), charges: room.timeline() }
+}
