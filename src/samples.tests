@@ -6,6 +6,7 @@ import ./timeline { Room }
 // These are lines of a trip's file.
 pub const paris = "Paris, 2027-11-02T15:00, Europe/Paris, 7D1N, 100+100"
 pub const tokyo = "Tokyo, 2027-11-09T15:00, +09:00, 3D100P, 120+120"
+pub const paris_and_tokyo = "{paris}\n{tokyo}"
 
 pub fn book_room(
   arrives: Str,
