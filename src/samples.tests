@@ -1,7 +1,13 @@
-// Rooms and bookings that several files of tests use.
+// Arrivals, rooms and bookings that several files of tests use.
 import ./booking { Booking }
 import ./input
 import ./timeline { Room }
+
+// These are options of `explain` and `compare`.
+pub const in_tokyo = "--arrival 2027-03-10T15:00 --offset +09:00"
+
+// Samoa skipped 30 December 2011, so that 2D and 1D are the same moment.
+pub const in_apia = "--arrival 2012-01-01T00:00 --zone Pacific/Apia"
 
 // These are lines of a trip's file.
 pub const paris = "Paris, 2027-11-02T15:00, Europe/Paris, 7D1N, 100+100"
