@@ -13,6 +13,11 @@ pub const in_apia = "--arrival 2012-01-01T00:00 --zone Pacific/Apia"
 pub const paris = "Paris, 2027-11-02T15:00, Europe/Paris, 7D1N, 100+100"
 pub const tokyo = "Tokyo, 2027-11-09T15:00, +09:00, 3D100P, 120+120"
 pub const paris_and_tokyo = "{paris}\n{tokyo}"
+pub const oslo_and_lima = """
+  Oslo, 2027-11-02T24:00, Europe/Oslo, 1D1N_NS100P, 150+150
+  Lima, 2027-11-03T14:00, Etc/GMT+5, 2D30A, 80
+
+  """
 
 pub fn book_room(
   arrives: Str,

@@ -37,6 +37,10 @@ test "a # begins a comment if a space follows it, or if the line hasn't five fie
   expect names_and_prices("{paris}\n{each("", space)}{comment}") == ["Paris 200.00"]
 }
 
+test "a zero-width space before a # is part of a name, so the room is counted" {
+  expect names_and_prices("\u{200b}# {tokyo}") == ["\u{200b}# Tokyo 240.00"]
+}
+
 test "a file needs a room" {
   expect refusal(each("", "\u{feff}", "\u{feff}\u{feff}", "\n \n", "# {paris}\n"))
     == "the file has no rooms"

@@ -53,6 +53,25 @@ test "compare ends with its verdict" with scenarios {
   })
 }
 
+test "a deadline keeps its time of day when the clocks change by half an hour" with scenarios {
+  on_lord_howe = "--arrival 2027-04-06T15:00 --zone Australia/Lord_Howe"
+  command = "compare 14D1N_3D50P_NS100P 7D100P {on_lord_howe} --prices 120+120+130.50"
+  with_tool(() => {
+    expect run_command(command) == printed("""
+      Arrival is on Tuesday 6 April 2027 at 15:00 (UTC+10:30). All times are the hotel's (Australia/Lord_Howe).
+      The stay costs 370.50.
+
+      Before Tuesday 23 March 2027 at 15:00 (UTC+11:00), cancelling is free under both.
+      From Tuesday 23 March 2027 at 15:00 (UTC+11:00), cancelling costs 120.00 under the first and 0.00 under the second.
+      From Tuesday 30 March 2027 at 15:00 (UTC+11:00), cancelling costs 120.00 under the first and 370.50 under the second.
+      From Saturday 3 April 2027 at 15:00 (UTC+11:00), cancelling costs 185.25 under the first and 370.50 under the second.
+      Not showing up costs 370.50 under both.
+
+      Neither policy is more generous for this stay: each sometimes costs less.
+      """)
+  })
+}
+
 test "a deadline that comes twice begins the first time" with scenarios {
   in_new_york = "--arrival 2027-11-10T01:30 --zone America/New_York"
   with_tool(() => {
@@ -66,6 +85,21 @@ test "a deadline that comes twice begins the first time" with scenarios {
       Not showing up costs 90.00 under both.
 
       The second policy is more generous for this stay.
+      """)
+  })
+}
+
+test "a charge that's replaced as it begins isn't set beside the other" with scenarios {
+  with_tool(() => {
+    expect run_command("compare 2D100P_1D1N 1D50P {in_apia} --prices 100+100") == printed("""
+      Arrival is on Sunday 1 January 2012 at 00:00 (UTC+14:00). All times are the hotel's (Pacific/Apia).
+      The stay costs 200.00.
+
+      Before Saturday 31 December 2011 at 00:00 (UTC+14:00), cancelling is free under both.
+      From Saturday 31 December 2011 at 00:00 (UTC+14:00), cancelling costs 100.00 under both.
+      Not showing up costs 100.00 under both.
+
+      The two policies always cost the same for this stay.
       """)
   })
 }

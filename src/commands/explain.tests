@@ -158,6 +158,39 @@ test "a charge that's replaced as it begins isn't printed" with scenarios {
   })
 }
 
+test "the deadlines of an arrival at 24:00 are counted from the next day" with scenarios {
+  rooms = "--room 14D150A_3D50P 100.01 --room 7D5N 40+45"
+  with_tool(() => {
+    expect run_command("explain --arrival 2027-12-31T24:00 --offset -03:30 {rooms}") == printed("""
+      Arrival is on Saturday 1 January 2028 at 00:00. All times are the hotel's (UTC-03:30).
+      The stay costs 185.01.
+
+      Before Saturday 18 December 2027 at 00:00, cancelling is free.
+      From Saturday 18 December 2027 at 00:00, cancelling costs 100.01.
+      From Saturday 25 December 2027 at 00:00, cancelling costs 185.01, the full price.
+      From Wednesday 29 December 2027 at 00:00, cancelling costs 135.01.
+      Not showing up costs 135.01.
+      """)
+  })
+}
+
+test "an arrival's date may be given by its week, but not by its day of the year" with scenarios {
+  command = "explain --arrival 2027-W10-3T15:00 --offset +09:00 --room 7D1N_NS100P 0+90+90"
+  with_tool(() => {
+    expect run_command(command) == printed("""
+      Arrival is on Wednesday 10 March 2027 at 15:00. All times are the hotel's (UTC+09:00).
+      The stay costs 180.00.
+
+      At any time, cancelling is free.
+      Not showing up costs 180.00, the full price.
+      """)
+    expect run_command("explain --arrival 2027-069T15:00 --offset +09:00 --room 3D1N 90")
+      == refused(
+        `can't read the arrival "2027-069T15:00": write a date and time as in 2027-03-10T15:00`
+      )
+  })
+}
+
 test "explain says which input it can't use" with scenarios {
   with_tool(() => {
     expect run_command("explain {in_tokyo} --room 3D1N 900+1,200")

@@ -2,7 +2,7 @@
 import server/scenarios
 import /src/main { as_modeled, printed, refused, run_trip, with_tool }
 import /src/model_trip
-import /src/samples { paris_and_tokyo }
+import /src/samples { oslo_and_lima, paris_and_tokyo }
 
 pub const off_calendar = "the trip has a time outside the years 0 to 9999"
 
@@ -83,6 +83,30 @@ test "a trip's changes are in true order when my clock goes back" with scenarios
 
       Lisbon: not showing up costs 70.00, the full price.
       Dubai: not showing up costs 200.00.
+      """)
+  })
+}
+
+test "a booking for 24:00 is open through the next day, and Etc/GMT+5 is behind UTC"
+    with scenarios {
+  with_tool(() => {
+    expect run_trip(oslo_and_lima, "--zone Asia/Kathmandu") == printed("""
+      The trip costs 380.00. Times are yours (Asia/Kathmandu), or the hotel's after its name.
+      Oslo: arrival is on Wednesday 3 November 2027 at 00:00 (UTC+01:00). The stay costs 300.00.
+      Lima: arrival is on Wednesday 3 November 2027 at 14:00 (UTC-05:00). The stay costs 80.00.
+
+      Before Tuesday 2 November 2027 at 00:45 (UTC+05:45), cancelling is free.
+      From Tuesday 2 November 2027 at 00:45 (UTC+05:45), cancelling costs 30.00.
+        Lima: from Monday 1 November 2027 at 14:00 (UTC-05:00), cancelling costs 30.00.
+      From Tuesday 2 November 2027 at 04:45 (UTC+05:45), cancelling costs 180.00.
+        Oslo: from Tuesday 2 November 2027 at 00:00 (UTC+01:00), cancelling costs 150.00.
+      From Thursday 4 November 2027 at 04:45 (UTC+05:45), cancelling the rest costs 30.00.
+        Oslo: from Thursday 4 November 2027 at 00:00 (UTC+01:00), it's too late to cancel.
+      From Thursday 4 November 2027 at 10:45 (UTC+05:45), it's too late to cancel.
+        Lima: from Thursday 4 November 2027 at 00:00 (UTC-05:00), it's too late to cancel.
+
+      Oslo: not showing up costs 300.00, the full price.
+      Lima: not showing up costs 30.00.
       """)
   })
 }

@@ -3,7 +3,7 @@ import time
 import server/scenarios { move_clock }
 import /src/main { printed, refused, run_trip, with_tool }
 import /src/model_zones
-import /src/samples { paris, paris_and_tokyo }
+import /src/samples { oslo_and_lima, paris, paris_and_tokyo }
 import ./trip { off_calendar }
 
 test "a quote replaces every change up to and including its moment" with scenarios {
@@ -113,6 +113,23 @@ test "a quote after the last booking has closed has no later changes" with scena
   })
 }
 
+test "a quote at the very moment when the last booking closes is too late" with scenarios {
+  with_tool(() => {
+    expect run_trip(oslo_and_lima, "--offset Z --at 2027-11-04T05:00") == printed("""
+      The trip costs 380.00. Times are yours (UTC+00:00), or the hotel's after its name.
+      Oslo: arrival is on Wednesday 3 November 2027 at 00:00 (UTC+01:00). The stay costs 300.00.
+      Lima: arrival is on Wednesday 3 November 2027 at 14:00 (UTC-05:00). The stay costs 80.00.
+
+      On Thursday 4 November 2027 at 05:00 (UTC+00:00), it's too late to cancel.
+        Oslo: it's too late to cancel.
+        Lima: it's too late to cancel.
+
+      Oslo: not showing up costs 300.00, the full price.
+      Lima: not showing up costs 30.00.
+      """)
+  })
+}
+
 test "a quote isn't refused for a time that it replaces" with scenarios {
   with_tool(() => {
     long_ago = "Inn, 2027-03-10T15:00, Z, 999999D1N, 5+5"
@@ -134,8 +151,11 @@ test "a quote's time is typed like an arrival, and my clock has to show it once"
   with_tool(() => {
     expect run_trip(paris_and_tokyo, "{at} 2027-11-07T01:30")
       == refused("can't use the time \"2027-11-07T01:30\": {twice}")
-    expect run_trip(paris_and_tokyo, "{at} 2027-03-14T02:30")
-      == refused(`can't use the time "2027-03-14T02:30": your clock skips it`)
+    for rooms in [paris_and_tokyo, oslo_and_lima] {
+      expect run_trip(rooms, "{at} 2027-03-14T02:30")
+        == refused(`can't use the time "2027-03-14T02:30": your clock skips it`)
+    }
+
     for typed in ["2027-11-02", "2027-11-02T19:00Z", "2027-11-02T19:00:30", "today"] {
       expect run_trip(paris_and_tokyo, "{at} {typed}")
         == refused("can't read the time \"{typed}\": {advice}")
