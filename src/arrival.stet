@@ -1,7 +1,7 @@
 // The arrival and its deadlines, on the hotel's clock.
 import time
 import zone { LocalTime }
-import ./schedule { Days, Schedule, Step, is_reached, max_days }
+import ./schedule { Days, is_reached, max_days }
 import ./wall_clock { WallClock, Reading }
 
 pub type Arrival { pub readonly local: LocalTime, pub readonly clock: WallClock }
@@ -154,85 +154,4 @@ pub fn Arrival.end_of_day(self) -> Reading {
 
   midnight = time.TimeOfDay { hour: 0, minute: 0, second: 0, ms: 0 }
   @clock.first_reading(@local.date.at(midnight) + 24h)
-}
-
-// Leaves out each step that's replaced as it begins. That takes a clock that skips a whole day, as
-// Samoa's did in 2011, so that two deadlines are the same moment.
-pub fn Arrival.in_force<T: Equal + Plain>(self, values: Schedule<T>) -> Schedule<T> {
-  claim every now: Moment { result.at(@notice(now)) == values.at(@notice(now)) }
-  claim @are_apart(result.steps)
-  claim result.initial == values.initial
-
-  proof lasts_until_next_deadline(self, values)
-  var kept = schedule.constant(values.initial)
-  for at, step in values.steps {
-    invariant @are_apart(kept.steps)
-    invariant every done in kept.steps {
-      at == values.steps.size
-        or (done.days > values.steps[at].days
-          and @begins(done.days) < @begins(values.steps[at].days))
-    }
-
-    invariant every now: Moment {
-      if at == values.steps.size or now < @begins(values.steps[at].days) {
-        kept.at(@notice(now)) == values.at(@notice(now))
-      }
-    }
-
-    is_replaced =
-      values.steps.get(at + 1) is some(next) and @begins(next.days) <= @begins(step.days)
-    if not is_replaced { kept.set_from(step.days, step.value) }
-  }
-
-  kept
-}
-
-// Whether the value passes the test at some moment on the hotel's clock.
-pub fn Arrival.is_ever<T: Equal + Plain>(
-  self,
-  values: Schedule<T>,
-  passes: pure fn(T) -> Bool,
-) -> Bool {
-  claim result == any now: Moment { passes(values.at(@notice(now))) }
-
-  kept = @in_force(values)
-  proof every_value_has_a_moment(self, kept)
-  kept.is_ever(passes)
-}
-
-// Each step begins at a later moment than those before it.
-pub spec fn Arrival.are_apart<T>(self, steps: [Step<T>]) -> Bool {
-  every i in 0..steps.size {
-    every j in i + 1..steps.size { @begins(steps[i].days) < @begins(steps[j].days) }
-  }
-}
-
-pub proof fn lasts_until_next_deadline<T: Equal + Plain>(arrival: Arrival, values: Schedule<T>) {
-  spec steps = values.steps
-  claim every now: Moment {
-    if steps.is_empty() or now < arrival.begins(steps[0].days) {
-      values.at(arrival.notice(now)) == values.initial
-    }
-  } by {
-    schedule.lasts_until_next_step(values, arrival.notice(now))
-  }
-
-  claim every now: Moment {
-    every i, step in steps {
-      if arrival.begins(step.days) <= now
-          and (i + 1 == steps.size or now < arrival.begins(steps[i + 1].days)) {
-        values.at(arrival.notice(now)) == step.value
-      }
-    }
-  }
-}
-
-proof fn every_value_has_a_moment<T: Equal + Plain>(arrival: Arrival, values: Schedule<T>) {
-  require arrival.are_apart(values.steps)
-  claim values.at(arrival.notice(arrival.begins(max_days) - 1s)) == values.initial
-  claim every step in values.steps {
-    values.at(arrival.notice(arrival.begins(step.days))) == step.value
-  }
-
-  lasts_until_next_deadline(arrival, values)
 }

@@ -3,6 +3,7 @@
 import ./arrival { Arrival }
 import ./money { Amount }
 import ./schedule
+import ./thinning
 import ./timeline { Timeline }
 import ./wall_clock { Reading }
 
@@ -66,8 +67,8 @@ pub spec fn Booking.has_changes(self, changes: [Change]) -> Bool {
 pub fn Booking.changes(self) -> List<Change> {
   claim @has_changes(result)
 
-  charges = @arrival.in_force(@charges.cancellation)
-  proof arrival.lasts_until_next_deadline(@arrival, charges)
+  charges = thinning.in_force(@arrival, @charges.cancellation)
+  proof thinning.lasts_until_next_deadline(@arrival, charges)
   var changes = charges.steps.map(step => Change {
     start: @arrival.deadline(step.days),
     state: :open(step.value),

@@ -4,6 +4,7 @@ import ./money { Amount }
 import ./policy { Policy }
 import ./schedule { Schedule }
 import ./stay { Stay }
+import ./thinning
 import ./timeline { Room, Timeline }
 
 pub type Verdict = same | first_more_generous | second_more_generous | mixed
@@ -70,7 +71,11 @@ fn is_ever_cheaper(a: Timeline, b: Timeline, arrival: Arrival) -> Bool {
     })
 
   a.no_show < b.no_show
-    or arrival.is_ever(a.cancellation.zip(b.cancellation), ((ours, theirs)) => ours < theirs)
+    or thinning.is_ever(
+      arrival,
+      a.cancellation.zip(b.cancellation),
+      ((ours, theirs)) => ours < theirs,
+    )
 }
 
 table verdict(first_is_ever_cheaper: Bool, second_is_ever_cheaper: Bool) -> Verdict {

@@ -1,6 +1,7 @@
 // Dates a schedule on the hotel's clock.
 import ./arrival { Arrival }
 import ./schedule { Days, Schedule }
+import ./thinning
 import ./wall_clock { Reading }
 
 // When a value applies. One that's `from` a date lasts until a later one takes over.
@@ -61,7 +62,7 @@ pub fn of<T: Equal + Plain>(arrival: Arrival, values: Schedule<T>) -> List<(Peri
     fail OffCalendar { days: furthest.days }
   }
 
-  in_force = arrival.in_force(values)
+  in_force = thinning.in_force(arrival, values)
   first = in_force.steps.first() else return [(:always, in_force.initial)]
   var periods: List<(Period, T)> = [(:before(arrival.deadline(first.days)), in_force.initial)]
   for at, step in in_force.steps {
