@@ -10,84 +10,16 @@ pub type Arrival { pub readonly local: LocalTime, pub readonly clock: WallClock 
   // The hotel's clock shows it, and doesn't jump over it.
   claim @clock.first_reading(as_in_utc(@local)).shown == as_in_utc(@local)
 
-// It's laid out like 2027-03-10T15:00, and doesn't go on to a 60th second.
-spec fn is_in_usual_form(text: [u8]) -> Bool {
-  text.size >= 16
-    and text[10] is 'T' | 't' | ' '
-    and text[13] == ':'
-    and not text[16..].starts_with(":60")
-}
+// Returns none if the hotel's clock jumps over that time.
+pub fn Arrival.of(local: LocalTime, take clock: WallClock) -> Arrival? {
+  proved require local.time.second == 0 and local.time.ms == 0
 
-// Why an arrival can't be used.
-pub type Refusal = unreadable | not_one_time | skipped
-
-// Reads a date and a time to the minute on the hotel's clock, such as 2027-03-10T15:00.
-pub fn parse(text: Str, take clock: WallClock) -> Arrival {
-  // The arrival is shown with the date and time that were typed, on the clock that was given.
-  claim if succeeds {
-    zone.parse_iso8601(text) is some(written)
-      and result.reading().shown == as_in_utc(written.local_time())
-      and identical(result.clock, clock)
-  }
-
-  // It's accepted whenever it's written properly, unless the clock jumps over it.
-  claim if parse_local(text) returns local {
-    succeeds == (clock.first_reading(as_in_utc(local)).shown == as_in_utc(local))
-  }
-
-  local = parse_local(text)
-  if clock.first_reading(as_in_utc(local)).shown != as_in_utc(local) { fail Refusal.skipped }
+  if clock.first_reading(as_in_utc(local)).shown != as_in_utc(local) { return none }
   Arrival { local, clock }
 }
 
-pub fn parse_local(text: Str) -> LocalTime {
-  // It's the date and time that were typed, and no offset was typed with them.
-  claim if succeeds {
-    zone.parse_iso8601(text) is some(written)
-      and result == written.local_time()
-      and written.offset is none
-  }
-
-  // In the usual form, it's accepted whenever that's a whole minute.
-  claim if is_in_usual_form(text) and zone.parse_iso8601(text) is some(written) {
-    local = written.local_time()
-    succeeds
-      == (written.offset is none
-        and local.time.second == 0
-        and local.time.ms == 0
-        and written.extra_nanos == 0)
-  }
-
-  written = zone.parse_iso8601(text)
-    else fail if goes_on_after_the_time(text) { Refusal.not_one_time } else { Refusal.unreadable }
-
-  // An offset can't be told from the end of a check-in window, as in 15:00-18:00.
-  if written.offset is not none { fail Refusal.not_one_time }
-
-  // The library would fill in a missing hour or minute, and carry a 60th second into the next
-  // minute. Either would be a guess at every deadline.
-  if text.get("2027-03-10".size) is not some('T' | 't' | ' ')
-      or text.get("2027-03-10T15".size) != ':'
-      or text.slice("2027-03-10T15:00".size, "2027-03-10T15:00:60".size) == ":60" {
-    fail Refusal.unreadable
-  }
-
-  local = written.local_time()
-  if local.time.second != 0 or local.time.ms != 0 or written.extra_nanos != 0 {
-    fail Refusal.unreadable
-  }
-
-  local
-}
-
-// Whether something follows the time of day, as in 15:00 JST or 15:00 to 18:00.
-fn goes_on_after_the_time(text: Str) -> Bool {
-  (_, some(after_the_hour)) = text.cut(':') else return false
-  after_the_hour.bytes.any(byte => byte is not '0'..='9' | ':' | '.' | ',')
-}
-
 // The moment at which UTC shows this time, which is how a clock's readings are kept.
-fn as_in_utc(local: LocalTime) -> Moment { local.date.at(local.time) }
+pub fn as_in_utc(local: LocalTime) -> Moment { local.date.at(local.time) }
 
 // What the hotel's clock shows at the arrival. If it shows that twice, this is the first time.
 pub fn Arrival.reading(self) -> Reading { @clock.first_reading(as_in_utc(@local)) }

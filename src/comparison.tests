@@ -1,9 +1,9 @@
-import ./arrival
 import ./code
+import ./input
 
 fn judge(first: Str, second: Str, nights: [Amount]) -> Verdict {
   stay = Stay.of(nights) else panic("the prices are small")
-  in_tokyo = arrival.parse("2027-03-10T15:00", :fixed(540))
+  in_tokyo = input.read_arrival("2027-03-10T15:00", :fixed(540))
   compare(code.parse(first), code.parse(second), stay, in_tokyo).verdict
 }
 

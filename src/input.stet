@@ -1,9 +1,11 @@
 // Reads each thing that a user types, or says what's wrong with it.
-import ./arrival { Arrival }
+import zone
+import ./arrival { Arrival, as_in_utc }
 import ./code
 import ./money
 import ./policy { Policy }
 import ./stay { Stay }
+import ./typed_time
 import ./wall_clock { WallClock }
 
 pub data BadInput { message: Text }
@@ -35,17 +37,35 @@ pub fn read_clock(zone_name: Text?, offset_text: Text?) -> WallClock {
   }
 }
 
+// Reads a date and a time to the minute on the hotel's clock, such as 2027-03-10T15:00.
 pub fn read_arrival(text: Str, take clock: WallClock) -> Arrival {
-  arrival.parse(text, clock) catch refusal { fail BadInput { message: why_refused(text, refusal) } }
+  // The arrival is shown with the date and time that were typed, on the clock that was given.
+  claim if succeeds {
+    zone.parse_iso8601(text) is some(written)
+      and result.reading().shown == as_in_utc(written.local_time())
+      and identical(result.clock, clock)
+  }
+
+  // It's accepted whenever it's written properly, unless the clock jumps over it.
+  claim if typed_time.parse(text) returns local {
+    succeeds == (clock.first_reading(as_in_utc(local)).shown == as_in_utc(local))
+  }
+
+  local = typed_time.parse(text) catch refusal {
+    fail BadInput { message: why_refused(text, refusal) }
+  }
+
+  Arrival.of(local, clock) else fail BadInput {
+    message: "can't use the arrival \"{text}\": the hotel's clocks skip that time",
+  }
 }
 
-fn why_refused(text: Str, refusal: arrival.Refusal) -> Text {
+fn why_refused(text: Str, refusal: typed_time.Refusal) -> Text {
   example = "as in 2027-03-10T15:00"
   match refusal {
     :unreadable => "can't read the arrival \"{text}\": write a date and time {example}"
     :not_one_time => "can't use the arrival \"{text}\": "
       + "give a single time in the hotel's own time, with no offset or zone, {example}"
-    :skipped => "can't use the arrival \"{text}\": the hotel's clocks skip that time"
   }
 }
 
@@ -53,13 +73,13 @@ fn why_refused(text: Str, refusal: arrival.Refusal) -> Text {
 pub fn read_moment(text: Str, mine: WallClock) -> Moment {
   // It's accepted just when my clock shows it once, and then it's that moment. `zone` doesn't say
   // enough for this in the calendar's first and last years.
-  claim if arrival.parse_local(text) returns typed and 0 < typed.date.year < 9999 {
+  claim if typed_time.parse(text) returns typed and 0 < typed.date.year < 9999 {
     every only: Moment {
       (succeeds and result == only) == every now: Moment { mine.shows(typed, now) == (now == only) }
     }
   }
 
-  local = arrival.parse_local(text) catch _ {
+  local = typed_time.parse(text) catch _ {
     advice = "write now, or a single time on your clock with no offset or zone"
     fail BadInput { message: "can't read the time \"{text}\": {advice}, as in 2027-03-10T15:00" }
   }

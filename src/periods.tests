@@ -1,8 +1,8 @@
 import zone
-import ./arrival
+import ./input
 
 fn dated(arrives: Str, values: Schedule<Int>) -> List<Text> {
-  in_tokyo = arrival.parse(arrives, :fixed(540))
+  in_tokyo = input.read_arrival(arrives, :fixed(540))
   of(in_tokyo, values).map(((period, value)) => match period {
     :always => "always {value}"
     :before(end) => "before {zone.format("%FT%T", end.shown)} {value}"
