@@ -1,6 +1,7 @@
 // The arrival and its deadlines, on the hotel's clock.
 import time
 import zone { LocalTime }
+import ./clock_time { ClockTime }
 import ./schedule { Days, is_reached, max_days }
 import ./wall_clock { WallClock, Reading }
 
@@ -8,25 +9,23 @@ pub type Arrival { pub readonly local: LocalTime, pub readonly clock: WallClock 
   // An arrival is typed to the minute.
   claim @local.time.second == 0 and @local.time.ms == 0
   // The hotel's clock shows it, and doesn't jump over it.
-  claim @clock.first_reading(as_in_utc(@local)).shown == as_in_utc(@local)
+  claim @clock.first_reading(ClockTime.of(@local)).shown == ClockTime.of(@local)
 
 // Returns none if the hotel's clock jumps over that time.
 pub fn Arrival.of(local: LocalTime, take clock: WallClock) -> Arrival? {
   proved require local.time.second == 0 and local.time.ms == 0
 
-  if clock.first_reading(as_in_utc(local)).shown != as_in_utc(local) { return none }
+  typed = ClockTime.of(local)
+  if clock.first_reading(typed).shown != typed { return none }
   Arrival { local, clock }
 }
 
-// The moment at which UTC shows this time, which is how a clock's readings are kept.
-pub fn as_in_utc(local: LocalTime) -> Moment { local.date.at(local.time) }
-
 // What the hotel's clock shows at the arrival. If it shows that twice, this is the first time.
-pub fn Arrival.reading(self) -> Reading { @clock.first_reading(as_in_utc(@local)) }
+pub fn Arrival.reading(self) -> Reading { @clock.first_reading(ClockTime.of(@local)) }
 
 // Whether the hotel's clock has reached the arrival's time of day, this many days before it.
 pub spec fn Arrival.is_due(self, days: Days, now: Moment) -> Bool {
-  @clock.has_reached(as_in_utc(@local) - 24h * days, now)
+  @clock.has_reached(ClockTime.of(@local).plus(-24h * days), now)
 }
 
 // How much notice a traveler gives by cancelling `now`. It's counted on the hotel's clock, in days
@@ -59,7 +58,7 @@ pub fn Arrival.deadline(self, days: Days) -> Reading {
   claim every now: Moment { is_reached(days, @notice(now)) == (now >= result.moment()) }
   claim result.offset == @clock.offset_at(result.moment())
 
-  @clock.first_reading(as_in_utc(@local) - 24h * days)
+  @clock.first_reading(ClockTime.of(@local).plus(-24h * days))
 }
 
 // The moment at which a term begins.
@@ -67,7 +66,7 @@ pub fn Arrival.begins(self, days: Days) -> Moment { @deadline(days).moment() }
 
 // Whether the hotel's clock has been past the arrival's date, even if it has gone back since.
 pub spec fn Arrival.is_past(self, now: Moment) -> Bool {
-  @clock.has_reached(as_in_utc(@local).round_down(24h) + 24h, now)
+  @clock.has_reached(ClockTime.of(@local).start_of_day().plus(24h), now)
 }
 
 // What the hotel's clock shows as it passes the arrival's date.
@@ -85,5 +84,5 @@ pub fn Arrival.end_of_day(self) -> Reading {
   }
 
   midnight = time.TimeOfDay { hour: 0, minute: 0, second: 0, ms: 0 }
-  @clock.first_reading(@local.date.at(midnight) + 24h)
+  @clock.first_reading(ClockTime.of(LocalTime { ..@local, time: midnight }).plus(24h))
 }

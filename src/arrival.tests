@@ -1,6 +1,6 @@
 import ./input { BadInput, read_arrival }
 
-fn as_text(reading: Reading) -> Text { zone.format("%FT%T", reading.shown) }
+fn as_text(reading: Reading) -> Text { reading.shown.format("%FT%T") }
 
 fn deadline(text: Str, days: Days) -> Text? {
   arrival = read_arrival(text, :fixed(540))

@@ -1,9 +1,8 @@
 import time
-import zone
 import ./samples { book_room }
 
 fn Booking.dated(self) -> List<(Text, State)> {
-  @changes().map(change => (zone.format("%F %R", change.start.shown), change.state))
+  @changes().map(change => (change.start.shown.format("%F %R"), change.state))
 }
 
 fn in_utc(text: Str) -> Moment { time.parse("{text}Z") else panic("that's a time") }

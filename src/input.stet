@@ -1,6 +1,7 @@
 // Reads each thing that a user types, or says what's wrong with it.
 import zone
-import ./arrival { Arrival, as_in_utc }
+import ./arrival { Arrival }
+import ./clock_time { ClockTime }
 import ./code
 import ./money
 import ./policy { Policy }
@@ -42,13 +43,13 @@ pub fn read_arrival(text: Str, take clock: WallClock) -> Arrival {
   // The arrival is shown with the date and time that were typed, on the clock that was given.
   claim if succeeds {
     zone.parse_iso8601(text) is some(written)
-      and result.reading().shown == as_in_utc(written.local_time())
+      and result.reading().shown == ClockTime.of(written.local_time())
       and identical(result.clock, clock)
   }
 
   // It's accepted whenever it's written properly, unless the clock jumps over it.
   claim if typed_time.parse(text) returns local {
-    succeeds == (clock.first_reading(as_in_utc(local)).shown == as_in_utc(local))
+    succeeds == (clock.first_reading(ClockTime.of(local)).shown == ClockTime.of(local))
   }
 
   local = typed_time.parse(text) catch refusal {

@@ -1,12 +1,11 @@
-import zone
 import ./input
 
 fn dated(arrives: Str, values: Schedule<Int>) -> List<Text> {
   in_tokyo = input.read_arrival(arrives, :fixed(540))
   of(in_tokyo, values).map(((period, value)) => match period {
     :always => "always {value}"
-    :before(end) => "before {zone.format("%FT%T", end.shown)} {value}"
-    :from(start) => "from {zone.format("%FT%T", start.shown)} {value}"
+    :before(end) => "before {end.shown.format("%FT%T")} {value}"
+    :from(start) => "from {start.shown.format("%FT%T")} {value}"
   })
 }
 

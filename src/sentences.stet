@@ -135,7 +135,7 @@ pub fn with_offset(reading: Reading) -> Text {
 // A time only has seconds if a clock jumped to it, as Monrovia's did to 00:44:30, or if it's
 // converted between offsets that have them.
 fn without_offset(reading: Reading) -> Text {
-  zone.format("%A %-d %B %Y at %H:%M", reading.shown) + any_seconds(reading.shown.seconds())
+  reading.shown.format("%A %-d %B %Y at %H:%M") + any_seconds(reading.shown.seconds())
 }
 
 fn from_utc(offset: OffsetSeconds) -> Text {

@@ -112,6 +112,6 @@ fn no_show(booked: Booking) -> Text {
 }
 
 fn dated(reading: Reading) -> Text {
-  if not reading.has_date() { fail OffCalendar {} }
+  if not reading.shown.has_date() { fail OffCalendar {} }
   sentences.with_offset(reading)
 }

@@ -4,7 +4,7 @@ import ./input { read_arrival }
 
 fn hotel_time(text: Str, offset: time.Offset) -> Text? {
   arrival = read_arrival(text, :fixed(offset)) catch _ { return none }
-  zone.format("%FT%T", arrival.reading().shown)
+  arrival.reading().shown.format("%FT%T")
 }
 
 fn is_not_one_time(text: Str, offset: time.Offset) -> Bool {

@@ -2,19 +2,15 @@
 import time
 import tzdata
 import zone { LocalResult, LocalTime, OffsetSeconds, Zone }
+import ./clock_time { ClockTime }
 
 pub type WallClock = fixed(time.Offset) | zoned(name: Text, rules: Zone)
 
-// What a clock shows, and how far ahead of UTC it is. `shown` is when UTC shows the same.
-pub data Reading { shown: Moment, offset: OffsetSeconds }
+// What a clock shows, and how far ahead of UTC it is.
+pub data Reading { shown: ClockTime, offset: OffsetSeconds }
 
 // The moment that a traveler gets by converting the time with its offset.
-pub fn Reading.moment(self) -> Moment { @shown - @offset * 1s }
-
-// Whether the date that's shown is in the years 0 to 9999.
-pub fn Reading.has_date(self) -> Bool {
-  time.DayNumber.of(@shown.seconds().floor_div(86_400)) is not none
-}
+pub fn Reading.moment(self) -> Moment { @shown.moment(@offset) }
 
 // Reads an offset from UTC, such as +09:00, -0330 or Z.
 pub fn parse_offset(text: Str) -> time.Offset? {
@@ -44,20 +40,20 @@ pub fn WallClock.offset_at(self, now: Moment) -> OffsetSeconds {
 pub fn WallClock.reading_at(self, now: Moment) -> Reading {
   // The time and its offset name that very moment.
   claim result.offset == @offset_at(now)
-  claim if result.has_date() { result.moment() == now }
+  claim if result.shown.has_date() { result.moment() == now }
 
   offset = @offset_at(now)
-  Reading { shown: now + offset * 1s, offset }
+  Reading { shown: ClockTime.at(now, offset), offset }
 }
 
 pub spec fn WallClock.shows(self, local: LocalTime, now: Moment) -> Bool {
-  now.micros() + 1_000_000 * @offset_at(now) == local.date.at(local.time).micros()
+  now.micros() + 1_000_000 * @offset_at(now) == ClockTime.of(local).micros()
 }
 
 // When the clock shows this time: once, twice or never.
 pub fn WallClock.to_moment(self, local: LocalTime) -> LocalResult {
   match self {
-    :fixed(minutes) => :unique(local.date.at(local.time) - minutes * 1m)
+    :fixed(minutes) => :unique(ClockTime.of(local).moment(minutes * 60))
     :zoned(_, rules) => rules.to_moment(local)
   }
 }
@@ -70,20 +66,20 @@ fn WallClock.next_change(self, after: Moment) -> Moment? {
 }
 
 // Whether the clock shows `target` or later at the moment `now`.
-pub spec fn WallClock.is_at_or_past(self, target: Moment, now: Moment) -> Bool {
+pub spec fn WallClock.is_at_or_past(self, target: ClockTime, now: Moment) -> Bool {
   now.micros() + 1_000_000 * @offset_at(now) >= target.micros()
 }
 
 // Whether it has done so by then, even if it has gone back since.
-pub spec fn WallClock.has_reached(self, target: Moment, now: Moment) -> Bool {
+pub spec fn WallClock.has_reached(self, target: ClockTime, now: Moment) -> Bool {
   any earlier: Moment { earlier <= now and @is_at_or_past(target, earlier) }
 }
 
 // No OffsetSeconds is larger.
-const max_offset = 611_999s
+const max_offset = 611_999
 
 // The clock's reading at the first moment when it shows `target` or later.
-pub fn WallClock.first_reading(self, target: Moment) -> Reading {
+pub fn WallClock.first_reading(self, target: ClockTime) -> Reading {
   // A Moment's arithmetic stops 18,000 years from 1970. No deadline is even 12,000 years from it.
   proved require target.seconds().abs() <= 12_000 * 366 * 86_400
   claim terminates
@@ -92,19 +88,19 @@ pub fn WallClock.first_reading(self, target: Moment) -> Reading {
   claim every now: Moment { @has_reached(target, now) == (now >= result.moment()) }
 
   // Between two changes the clock runs evenly, so try each such stretch in turn.
-  var start = target - max_offset
+  var start = target.moment(max_offset)
   loop {
-    decreases target.micros() + max_offset.micros() - start.micros()
+    decreases target.moment(-max_offset).micros() - start.micros()
     invariant every earlier: Moment {
       if earlier < start { not @is_at_or_past(target, earlier) }
     }
 
     offset = @offset_at(start)
-    reached = max(start, target - offset * 1s)
+    reached = max(start, target.moment(offset))
     if @next_change(start) is some(change) and change <= reached {
       start = change
     } else {
-      return Reading { shown: reached + offset * 1s, offset }
+      return Reading { shown: ClockTime.at(reached, offset), offset }
     }
   }
 }

@@ -1,6 +1,7 @@
 fn first_reading(name: Str, target: Str) -> Text? {
-  reading = (try in_zone(name)).first_reading(try time.parse("{target}:00Z"))
-  "{zone.format("%F %T", reading.shown)} {reading.offset}"
+  local = (try zone.parse_iso8601(target)).local_time()
+  reading = (try in_zone(name)).first_reading(ClockTime.of(local))
+  "{reading.shown.format("%F %T")} {reading.offset}"
 }
 
 test "offsets" {
