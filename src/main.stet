@@ -8,7 +8,7 @@ import ./code
 import ./comparison
 import ./input { BadInput, read_arrival, read_clock, read_moment, read_policy, read_stay }
 import ./periods
-import ./sentences
+import ./stay_sentences
 import ./timeline { Room }
 import ./trip_file
 import ./trip_sentences
@@ -71,14 +71,15 @@ fn explain(options: Explain) -> List<Text> uses nothing {
 
   merged = timeline.merge(rooms)
     else fail BadInput { message: "the rooms' prices are too large to add up" }
-  sentences.explain(read_arrival(options.arrival, read_clock(options.zone, options.offset)), merged)
+  arrives = read_arrival(options.arrival, read_clock(options.zone, options.offset))
+  stay_sentences.explain(arrives, merged)
 }
 
 fn compare(first: Str, second: Str, options: Compare) -> List<Text> uses nothing {
   policies = (read_policy(first), read_policy(second))
   stay = read_stay(options.prices)
   arrives = read_arrival(options.arrival, read_clock(options.zone, options.offset))
-  sentences.compare(arrives, comparison.compare(policies.0, policies.1, stay, arrives))
+  stay_sentences.compare(arrives, comparison.compare(policies.0, policies.1, stay, arrives))
 }
 
 fn trip(file: Path, options: Trip) -> List<Text> {

@@ -1,8 +1,8 @@
 // Puts a trip into plain sentences. The traveler's clock comes in only here, to show each moment.
 import ./booking { Booking, State }
-import ./sentences { clock_name, cost }
 import ./trip { Total, Trip, Turn }
 import ./wall_clock { Reading, WallClock }
+import ./wording { clock_name, cost }
 
 // A time that would be printed is outside the years 0 to 9999.
 pub data OffCalendar {}
@@ -113,5 +113,5 @@ fn no_show(booked: Booking) -> Text {
 
 fn dated(reading: Reading) -> Text {
   if not reading.shown.has_date() { fail OffCalendar {} }
-  sentences.with_offset(reading)
+  wording.with_offset(reading)
 }

@@ -1,11 +1,11 @@
-// Puts deadlines and charges into plain sentences.
-import zone { OffsetSeconds }
+// The reports of `explain` and `compare`, which put the charges for one stay into plain sentences.
 import ./arrival { Arrival }
 import ./comparison { Comparison, Verdict }
 import ./money { Amount }
 import ./periods { Period }
 import ./timeline { Timeline }
 import ./wall_clock { WallClock, Reading }
+import ./wording { clock_name, cost }
 
 pub fn explain(arrival: Arrival, charges: Timeline) -> List<Text> {
   claim fails == (periods.of(arrival, charges.cancellation) fails)
@@ -37,14 +37,6 @@ pub fn explain(arrival: Arrival, charges: Timeline) -> List<Text> {
 
   lines.push("Not showing up {cost(charges.no_show, charges.price)}.")
   lines
-}
-
-pub fn cost(charge: Amount, price: Amount) -> Text {
-  // Nobody is told that it's free when it isn't.
-  claim (result == "is free") == (charge == 0)
-
-  if charge == 0 { return "is free" }
-  if charge == price { "costs {charge}, the full price" } else { "costs {charge}" }
 }
 
 pub fn compare(arrival: Arrival, compared: Comparison) -> List<Text> {
@@ -109,13 +101,6 @@ fn introduction(arrival: Arrival, price: Amount) -> List<Text> {
   ]
 }
 
-pub fn clock_name(clock: WallClock) -> Text {
-  match clock {
-    :fixed(minutes) => from_utc(minutes * 60)
-    :zoned(name, _) => name
-  }
-}
-
 fn when(period: Period, clock: WallClock) -> Text {
   match period {
     :always => "At any time"
@@ -125,25 +110,5 @@ fn when(period: Period, clock: WallClock) -> Text {
 }
 
 fn date_and_time(reading: Reading, clock: WallClock) -> Text {
-  if clock is :fixed(_) { without_offset(reading) } else { with_offset(reading) }
-}
-
-pub fn with_offset(reading: Reading) -> Text {
-  "{without_offset(reading)} ({from_utc(reading.offset)})"
-}
-
-// A time only has seconds if a clock jumped to it, as Monrovia's did to 00:44:30, or if it's
-// converted between offsets that have them.
-fn without_offset(reading: Reading) -> Text {
-  reading.shown.format("%A %-d %B %Y at %H:%M") + any_seconds(reading.shown.seconds())
-}
-
-fn from_utc(offset: OffsetSeconds) -> Text {
-  sign = if offset < 0 { "-" } else { "+" }
-  minutes = offset.abs() / 60
-  "UTC{sign}{(minutes / 60).zero_pad(2)}:{(minutes % 60).zero_pad(2)}{any_seconds(offset.abs())}"
-}
-
-fn any_seconds(seconds: Int) -> Text {
-  if seconds % 60 == 0 { "" } else { ":{seconds.floor_mod(60).zero_pad(2)}" }
+  if clock is :fixed(_) { wording.without_offset(reading) } else { wording.with_offset(reading) }
 }
