@@ -13,9 +13,10 @@ pub fn explain(arrival: Arrival, charges: Timeline) -> List<Text> {
   // After the introduction, each period has one sentence, which gives what it costs to cancel at
   // any moment in that period. Then comes the no-show, and nothing else.
   claim if succeeds and periods.of(arrival, charges.cancellation) returns dated {
-    result.size == 3 + dated.size + 1
-      and result[..3] == introduction(arrival, charges.price)
-      and result[3 + dated.size] == "Not showing up {cost(charges.cost(:no_show), charges.price)}."
+    ending: List<Text> = ["Not showing up {cost(charges.cost(:no_show), charges.price)}."]
+    result.size == introduction_size + dated.size + ending.size
+      and result[..introduction_size] == introduction(arrival, charges.price)
+      and result[introduction_size + dated.size..] == ending
   }
 
   claim if succeeds and periods.of(arrival, charges.cancellation) returns dated {
@@ -23,7 +24,7 @@ pub fn explain(arrival: Arrival, charges: Timeline) -> List<Text> {
       every index in 0..dated.size {
         if periods.applies(dated, index, now) {
           charge = charges.cost(:cancellation(arrival.notice(now)))
-          result[3 + index]
+          result[introduction_size + index]
             == "{when(dated[index].0, arrival.clock)}, cancelling {cost(charge, charges.price)}."
         }
       }
@@ -44,11 +45,14 @@ pub fn compare(arrival: Arrival, compared: Comparison) -> List<Text> {
 
   // The sentences are laid out as in `explain`, and are followed by the verdict.
   claim if succeeds and periods.of(arrival, compared.cancellation) returns dated {
-    result.size == 3 + dated.size + 3
-      and result[..3] == introduction(arrival, compared.price)
-      and result[3 + dated.size] == "Not showing up {both_costs(compared.no_show)}."
-      and result[4 + dated.size] == ""
-      and result[5 + dated.size] == conclusion(compared.verdict)
+    ending: List<Text> = [
+      "Not showing up {both_costs(compared.no_show)}.",
+      "",
+      conclusion(compared.verdict),
+    ]
+    result.size == introduction_size + dated.size + ending.size
+      and result[..introduction_size] == introduction(arrival, compared.price)
+      and result[introduction_size + dated.size..] == ending
   }
 
   claim if succeeds and periods.of(arrival, compared.cancellation) returns dated {
@@ -56,7 +60,7 @@ pub fn compare(arrival: Arrival, compared: Comparison) -> List<Text> {
       every index in 0..dated.size {
         if periods.applies(dated, index, now) {
           charges = compared.cancellation.at(arrival.notice(now))
-          result[3 + index]
+          result[introduction_size + index]
             == "{when(dated[index].0, arrival.clock)}, cancelling {both_costs(charges)}."
         }
       }
@@ -91,6 +95,9 @@ table conclusion(verdict: Verdict) -> Str {
   :second_more_generous => "The second policy is more generous for this stay."
   :mixed                => "Neither policy is more generous for this stay: each sometimes costs less."
 }
+
+// The introduction has a line for the arrival, one for the price and a blank one.
+const introduction_size = 3
 
 fn introduction(arrival: Arrival, price: Amount) -> List<Text> {
   arrives = date_and_time(arrival.reading(), arrival.clock)
