@@ -7,6 +7,11 @@ import ./timeline { Room }
 import ./trip { Trip }
 import ./wall_clock { WallClock }
 
+type Line = blank | comment | room(Fields) | bad(message: Text)
+
+// A room's five fields, which are trimmed but not yet read.
+data Fields { name: Str, arrival: Str, clock: Str, code: Str, prices: Str }
+
 // A booking's rooms so far, with the name, arrival and zone or offset that its first line gave.
 type Draft {
   name: Text,
@@ -21,6 +26,8 @@ const line_endings = ascii_set("\r\n")
 
 pub fn parse(text: Str) -> Trip {
   var drafts = Map<Text, Draft>()
+
+  // The marks have to go first, or one between a CR and its LF would make two line endings of them.
   plain = text.replace(byte_order_mark, "").replace("\r\n", "\n")
   for index, line in plain.split_in(line_endings) {
     read_line(edit drafts, line) catch bad {
@@ -41,23 +48,38 @@ pub fn parse(text: Str) -> Trip {
 }
 
 fn read_line(edit drafts: Map<Text, Draft>, line: Str) {
+  match classify(line) {
+    :blank | :comment => {}
+    :room(fields) => add_room(edit drafts, fields)
+    :bad(message) => fail BadInput { message }
+  }
+}
+
+fn classify(line: Str) -> Line {
   // This comes first, since trimming would take some of these for spaces.
   for character in line.chars {
     if is_forbidden(character) {
       code_point = "U+{Int(character).hex(4).upper_ascii()}"
-      fail BadInput { message: "remove the control character or separator {code_point}" }
+      return :bad("remove the control character or separator {code_point}")
     }
   }
 
   content = unicode.trim(line)
-  if content.is_empty() { return }
+  if content.is_empty() { return :blank }
 
   fields = content.split(',').map(field => unicode.trim(field))
-  after_hash = content.strip_prefix("#") else return add_room(edit drafts, fields)
+  if content.strip_prefix("#") is some(after_hash) {
+    if starts_with_space(after_hash) or fields.size != 5 { return :comment }
 
-  // This could be a room that's commented out, or one with a name such as #1 Hotel.
-  if fields.size == 5 and not starts_with_space(after_hash) {
-    fail BadInput { message: "put a space after # for a comment; a name can't begin with #" }
+    // This could be a room that's commented out, or one with a name such as #1 Hotel.
+    return :bad("put a space after # for a comment; a name can't begin with #")
+  }
+
+  match fields {
+    ["", _, _, _, _] => :bad("the name is empty")
+    [name, arrival, clock, code, prices] => :room(Fields { name, arrival, clock, code, prices })
+    else =>
+      :bad("write five fields with commas between: name, arrival, zone or offset, code, prices")
   }
 }
 
@@ -72,28 +94,25 @@ fn starts_with_space(text: Str) -> Bool {
   rest.next_char() is some(first) and first.is_space()
 }
 
-fn add_room(edit drafts: Map<Text, Draft>, fields: [Str]) {
-  [name, arrival_text, clock_text, code, prices] = fields else fail BadInput {
-    message: "write five fields with commas between: name, arrival, zone or offset, code, prices",
-  }
-
-  if name.is_empty() { fail BadInput { message: "the name is empty" } }
-
-  edit draft = drafts.get_or_insert_by(booking_key(name), () => Draft {
-    name,
-    arrival_text,
-    clock_text,
-    arrival: input.read_arrival(arrival_text, read_clock(clock_text)),
+fn add_room(edit drafts: Map<Text, Draft>, fields: Fields) {
+  edit draft = drafts.get_or_insert_by(booking_key(fields.name), () => Draft {
+    name: fields.name,
+    arrival_text: fields.arrival,
+    clock_text: fields.clock,
+    arrival: input.read_arrival(fields.arrival, read_clock(fields.clock)),
   })
 
-  if draft.arrival_text != arrival_text or draft.clock_text != clock_text {
+  if draft.arrival_text != fields.arrival or draft.clock_text != fields.clock {
     first = "{draft.arrival_text}, {draft.clock_text}"
     fail BadInput {
       message: "every room of \"{draft.name}\" needs the same arrival and zone or offset: {first}",
     }
   }
 
-  draft.rooms.push(Room { policy: input.read_policy(code), stay: input.read_stay(prices) })
+  draft.rooms.push(Room {
+    policy: input.read_policy(fields.code),
+    stay: input.read_stay(fields.prices),
+  })
 }
 
 // Names with the same key are one booking. `unicode.name_key` won't do, since it ignores case.
