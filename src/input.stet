@@ -26,7 +26,8 @@ pub fn read_stay(text: Str) -> Stay {
   Stay.of(nights) else fail BadInput { message: "the prices are too large to add up" }
 }
 
-pub fn read_clock(zone_name: Text?, offset_text: Text?) -> WallClock {
+// Reads --zone and --offset, of which just one may be given.
+pub fn read_clock_options(zone_name: Text?, offset_text: Text?) -> WallClock {
   match (zone_name, offset_text) {
     (some(name), none) => wall_clock.in_zone(name) else fail BadInput {
       message: "can't use the zone \"{name}\": write an IANA name with a slash, as in Europe/Paris",

@@ -6,7 +6,7 @@ import io
 import system
 import ./code
 import ./comparison
-import ./input { BadInput, read_arrival, read_clock, read_moment, read_policy, read_stay }
+import ./input { BadInput, read_arrival, read_clock_options, read_moment, read_policy, read_stay }
 import ./periods
 import ./stay_sentences
 import ./timeline { Room }
@@ -71,19 +71,19 @@ fn explain(options: Explain) -> List<Text> uses nothing {
 
   merged = timeline.merge(rooms)
     else fail BadInput { message: "the rooms' prices are too large to add up" }
-  arrives = read_arrival(options.arrival, read_clock(options.zone, options.offset))
+  arrives = read_arrival(options.arrival, read_clock_options(options.zone, options.offset))
   stay_sentences.explain(arrives, merged)
 }
 
 fn compare(first: Str, second: Str, options: Compare) -> List<Text> uses nothing {
   policies = (read_policy(first), read_policy(second))
   stay = read_stay(options.prices)
-  arrives = read_arrival(options.arrival, read_clock(options.zone, options.offset))
+  arrives = read_arrival(options.arrival, read_clock_options(options.zone, options.offset))
   stay_sentences.compare(arrives, comparison.compare(policies.0, policies.1, stay, arrives))
 }
 
 fn trip(file: Path, options: Trip) -> List<Text> {
-  clock = read_clock(options.zone, options.offset)
+  clock = read_clock_options(options.zone, options.offset)
   at = options.at.map(typed => if typed == "now" {
     Clock.now().round_down(1m)
   } else {
@@ -91,7 +91,7 @@ fn trip(file: Path, options: Trip) -> List<Text> {
   })
 
   text = io.read_text(file) catch e { fail BadInput { message: "can't read {e}" } }
-  trip_sentences.timeline(trip_file.parse(text), clock, at)
+  trip_sentences.report(trip_file.parse(text), clock, at)
 }
 
 fn run(command: Command) -> List<Text> uses files.read, Clock {
@@ -108,8 +108,8 @@ fn main() -> u8 {
   lines = run(command) catch e {
     message = match e {
       BadInput(bad) => bad.message
-      periods.OffCalendar(deadline) => "the deadline {deadline.days}D is before the year 0"
-      trip_sentences.OffCalendar(_) => "the trip has a time outside the years 0 to 9999"
+      periods.DeadlineTooEarly(deadline) => "the deadline {deadline.days}D is before the year 0"
+      trip_sentences.TimeOffCalendar(_) => "the trip has a time outside the years 0 to 9999"
     }
 
     return io.report(2, "cancellation: {system.unquoted_line(message)}")

@@ -7,8 +7,8 @@ import ./wall_clock { Reading }
 // When a value applies. One that's `from` a date lasts until a later one takes over.
 pub type Period = always | before(Reading) | from(Reading)
 
-// This deadline is too long before the arrival to have a date.
-pub data OffCalendar { days: Days }
+// This deadline is before the year 0, so it has no date.
+pub data DeadlineTooEarly { days: Days }
 
 // Whether a traveler who has only the dates to go by would pick this period at the moment `now`.
 pub spec fn applies<T: Equal + Plain>(periods: [(Period, T)], index: Int, now: Moment) -> Bool {
@@ -59,7 +59,7 @@ pub fn of<T: Equal + Plain>(arrival: Arrival, values: Schedule<T>) -> List<(Peri
   }
 
   if values.steps.first() is some(furthest) and not arrival.has_date(furthest.days) {
-    fail OffCalendar { days: furthest.days }
+    fail DeadlineTooEarly { days: furthest.days }
   }
 
   in_force = thinning.in_force(arrival, values)

@@ -22,5 +22,5 @@ test "each value has the date on which it begins" {
     "from 2028-01-01T03:00:00 20",
     "from 2029-01-01T03:00:00 10",
   ]
-  expect dated("0000-12-31T12:00", values) fails OffCalendar { days: 366 }
+  expect dated("0000-12-31T12:00", values) fails DeadlineTooEarly { days: 366 }
 }

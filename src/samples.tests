@@ -26,9 +26,9 @@ pub fn book_room(
   prices: Str = "100+100",
 ) -> Booking {
   clock = if zone_or_offset.has('/') {
-    input.read_clock(zone_or_offset, none)
+    input.read_clock_options(zone_or_offset, none)
   } else {
-    input.read_clock(none, zone_or_offset)
+    input.read_clock_options(none, zone_or_offset)
   }
 
   room = Room { policy: input.read_policy(code), stay: input.read_stay(prices) }

@@ -25,7 +25,7 @@ pub fn explain(arrival: Arrival, charges: Timeline) -> List<Text> {
         if periods.applies(dated, index, now) {
           charge = charges.cost(:cancellation(arrival.notice(now)))
           result[introduction_size + index]
-            == "{when(dated[index].0, arrival.clock)}, cancelling {cost(charge, charges.price)}."
+            == "{period_in_words(dated[index].0, arrival.clock)}, cancelling {cost(charge, charges.price)}."
         }
       }
     }
@@ -33,7 +33,9 @@ pub fn explain(arrival: Arrival, charges: Timeline) -> List<Text> {
 
   var lines = introduction(arrival, charges.price)
   for (period, charge) in periods.of(arrival, charges.cancellation) {
-    lines.push("{when(period, arrival.clock)}, cancelling {cost(charge, charges.price)}.")
+    lines.push(
+      "{period_in_words(period, arrival.clock)}, cancelling {cost(charge, charges.price)}."
+    )
   }
 
   lines.push("Not showing up {cost(charges.no_show, charges.price)}.")
@@ -61,7 +63,7 @@ pub fn compare(arrival: Arrival, compared: Comparison) -> List<Text> {
         if periods.applies(dated, index, now) {
           charges = compared.cancellation.at(arrival.notice(now))
           result[introduction_size + index]
-            == "{when(dated[index].0, arrival.clock)}, cancelling {both_costs(charges)}."
+            == "{period_in_words(dated[index].0, arrival.clock)}, cancelling {both_costs(charges)}."
         }
       }
     }
@@ -69,7 +71,7 @@ pub fn compare(arrival: Arrival, compared: Comparison) -> List<Text> {
 
   var lines = introduction(arrival, compared.price)
   for (period, charges) in periods.of(arrival, compared.cancellation) {
-    lines.push("{when(period, arrival.clock)}, cancelling {both_costs(charges)}.")
+    lines.push("{period_in_words(period, arrival.clock)}, cancelling {both_costs(charges)}.")
   }
 
   lines.push("Not showing up {both_costs(compared.no_show)}.")
@@ -108,7 +110,7 @@ fn introduction(arrival: Arrival, price: Amount) -> List<Text> {
   ]
 }
 
-fn when(period: Period, clock: WallClock) -> Text {
+fn period_in_words(period: Period, clock: WallClock) -> Text {
   match period {
     :always => "At any time"
     :before(end) => "Before {date_and_time(end, clock)}"

@@ -1,4 +1,4 @@
-// What giving up a booking costs, at every moment.
+// What giving up one room or several costs, with any notice or by not showing up.
 import ./money { Amount }
 import ./policy { Occasion, Policy }
 import ./schedule { Schedule }

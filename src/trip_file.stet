@@ -99,7 +99,7 @@ fn add_room(edit drafts: Map<Text, Draft>, fields: Fields) {
     name: fields.name,
     arrival_text: fields.arrival,
     clock_text: fields.clock,
-    arrival: input.read_arrival(fields.arrival, read_clock(fields.clock)),
+    arrival: input.read_arrival(fields.arrival, read_zone_or_offset(fields.clock)),
   })
 
   if draft.arrival_text != fields.arrival or draft.clock_text != fields.clock {
@@ -118,7 +118,8 @@ fn add_room(edit drafts: Map<Text, Draft>, fields: Fields) {
 // Names with the same key are one booking. `unicode.name_key` won't do, since it ignores case.
 fn booking_key(name: Str) -> Text { unicode.nfc(unicode.words(name).join(" ")) }
 
-fn read_clock(text: Str) -> WallClock {
+// One field holds either, where the command line has an option for each.
+fn read_zone_or_offset(text: Str) -> WallClock {
   if wall_clock.parse_offset(text) is some(minutes) { return :fixed(minutes) }
   wall_clock.in_zone(text) else fail BadInput {
     message: "can't use the zone or offset \"{text}\": write it as in Europe/Paris or +09:00",

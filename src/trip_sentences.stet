@@ -5,29 +5,29 @@ import ./wall_clock { Reading, WallClock }
 import ./wording { clock_name, cost }
 
 // A time that would be printed is outside the years 0 to 9999.
-pub data OffCalendar {}
+pub data TimeOffCalendar {}
 
 // If there's a moment to quote for, the quote replaces all that happens up to and including it.
-pub fn timeline(trip: Trip, mine: WallClock, quote_for: Moment?) -> List<Text> {
+pub fn report(trip: Trip, mine: WallClock, quote_for: Moment?) -> List<Text> {
   turns = if quote_for is some(now) { trip.turns_after(now) } else { trip.turns() }
   var lines = introduction(trip, mine)
   if quote_for is some(now) {
-    lines.append(on(trip, now, mine))
+    lines.append(quote_lines(trip, now, mine))
   } else {
-    lines.push(before(trip, turns[0].moment, mine))
+    lines.push(opening_line(trip, turns[0].moment, mine))
   }
 
-  for turn in turns { lines.append(from(trip, turn, mine)) }
+  for turn in turns { lines.append(change_lines(trip, turn, mine)) }
 
   lines.push("")
-  lines + trip.bookings.map(booked => no_show(booked))
+  lines + trip.bookings.map(booked => no_show_line(booked))
 }
 
 fn introduction(trip: Trip, mine: WallClock) -> List<Text> {
   times = "Times are yours ({clock_name(mine)}), or the hotel's after its name."
   var lines: List<Text> = ["The trip costs {trip.price}. {times}"]
   for booked in trip.bookings {
-    arrives = dated(booked.arrival.reading())
+    arrives = time_in_words(booked.arrival.reading())
     lines.push("{booked.name}: arrival is on {arrives}. The stay costs {booked.charges.price}.")
   }
 
@@ -35,29 +35,32 @@ fn introduction(trip: Trip, mine: WallClock) -> List<Text> {
   lines
 }
 
-fn before(trip: Trip, end: Moment, mine: WallClock) -> Text {
-  "Before {dated(mine.reading_at(end))}, {in_all(trip, trip.first_quote().total)}."
+// The total before anything has changed.
+fn opening_line(trip: Trip, end: Moment, mine: WallClock) -> Text {
+  "Before {time_in_words(mine.reading_at(end))}, {total_in_words(trip, trip.first_quote().total)}."
 }
 
 // The total at this moment, and beneath it every booking.
-fn on(trip: Trip, now: Moment, mine: WallClock) -> List<Text> {
+fn quote_lines(trip: Trip, now: Moment, mine: WallClock) -> List<Text> {
   claim if succeeds {
     result.size == 1 + trip.bookings.size and every i, booked in trip.bookings {
-      result[1 + i] == "  {booked.name}: {for_one(booked, booked.state(now))}."
+      result[1 + i] == "  {booked.name}: {state_in_words(booked, booked.state(now))}."
     }
   }
 
   quote = trip.quote(now)
-  var lines: List<Text> = ["On {dated(mine.reading_at(now))}, {in_all(trip, quote.total)}."]
+  var lines: List<Text> = [
+    "On {time_in_words(mine.reading_at(now))}, {total_in_words(trip, quote.total)}.",
+  ]
   for index, booked in trip.bookings {
-    lines.push("  {booked.name}: {for_one(booked, quote.states[index])}.")
+    lines.push("  {booked.name}: {state_in_words(booked, quote.states[index])}.")
   }
 
   lines
 }
 
 // The new total, and beneath it each booking that changes.
-fn from(trip: Trip, turn: Turn, mine: WallClock) -> List<Text> {
+fn change_lines(trip: Trip, turn: Turn, mine: WallClock) -> List<Text> {
   proved require every event in turn.events {
     trip.is_true(event) and event.moment() == turn.moment
   }
@@ -70,12 +73,14 @@ fn from(trip: Trip, turn: Turn, mine: WallClock) -> List<Text> {
   }
 
   var lines: List<Text> = [
-    "From {dated(mine.reading_at(turn.moment))}, {in_all(trip, turn.total)}.",
+    "From {time_in_words(mine.reading_at(turn.moment))}, {total_in_words(trip, turn.total)}.",
   ]
   for event in turn.events {
     booked = trip.bookings[event.index]
     change = event.change
-    lines.push("  {booked.name}: from {dated(change.start)}, {for_one(booked, change.state)}.")
+    lines.push(
+      "  {booked.name}: from {time_in_words(change.start)}, {state_in_words(booked, change.state)}."
+    )
   }
 
   lines
@@ -83,7 +88,7 @@ fn from(trip: Trip, turn: Turn, mine: WallClock) -> List<Text> {
 
 const too_late = "it's too late to cancel"
 
-fn in_all(trip: Trip, total: Total) -> Text {
+fn total_in_words(trip: Trip, total: Total) -> Text {
   // Nobody is told that it's free when it isn't, or that it's too late while a booking is open.
   claim if result is "cancelling is free" | "cancelling the rest is free" { total.charge == 0 }
   claim (result == too_late) == (total.closed == trip.bookings.size)
@@ -97,7 +102,7 @@ fn in_all(trip: Trip, total: Total) -> Text {
   }
 }
 
-fn for_one(booked: Booking, state: State) -> Text {
+fn state_in_words(booked: Booking, state: State) -> Text {
   claim (result == "cancelling is free") == (state == :open(0))
   claim (result == too_late) == (state == :closed)
 
@@ -107,11 +112,11 @@ fn for_one(booked: Booking, state: State) -> Text {
   }
 }
 
-fn no_show(booked: Booking) -> Text {
+fn no_show_line(booked: Booking) -> Text {
   "{booked.name}: not showing up {cost(booked.charges.no_show, booked.charges.price)}."
 }
 
-fn dated(reading: Reading) -> Text {
-  if not reading.shown.has_date() { fail OffCalendar {} }
+fn time_in_words(reading: Reading) -> Text {
+  if not reading.shown.has_date() { fail TimeOffCalendar {} }
   wording.with_offset(reading)
 }
