@@ -28,9 +28,9 @@ pub spec fn Booking.state(self, now: Moment) -> State {
 }
 
 // A booking takes on this state as the hotel's clock shows `start`.
-pub data Change { start: Reading, state: State }
+pub data NewState { start: Reading, state: State }
 
-// The state before the first change.
+// The state before any new one.
 pub fn Booking.first_state(self) -> State {
   claim result.charge() <= @charges.price
 
@@ -38,48 +38,50 @@ pub fn Booking.first_state(self) -> State {
   :open(@charges.cancellation.initial)
 }
 
-// Whether these are the booking's changes, in order.
-pub spec fn Booking.has_changes(self, changes: [Change]) -> Bool {
-  changes.size > 0
-    and (every i in 0..changes.size {
-      every j in i + 1..changes.size { changes[i].start.moment() < changes[j].start.moment() }
+// Whether these are the booking's new states, in order.
+pub spec fn Booking.has_new_states(self, new_states: [NewState]) -> Bool {
+  new_states.size > 0
+    and (every i in 0..new_states.size {
+      every j in i + 1..new_states.size {
+        new_states[i].start.moment() < new_states[j].start.moment()
+      }
     })
-    // Each state is the booking's from its start until the next change.
+    // Each state is the booking's from its start until the next.
     and (every now: Moment {
-      if now < changes[0].start.moment() { @state(now) == @first_state() }
+      if now < new_states[0].start.moment() { @state(now) == @first_state() }
     })
     and (every now: Moment {
-      every i, change in changes {
-        if change.start.moment() <= now
-            and (i + 1 == changes.size or now < changes[i + 1].start.moment()) {
-          @state(now) == change.state
+      every i, new_state in new_states {
+        if new_state.start.moment() <= now
+            and (i + 1 == new_states.size or now < new_states[i + 1].start.moment()) {
+          @state(now) == new_state.state
         }
       }
     })
     // Each really is a change, and has the offset that's in force at that moment.
-    and every i, change in changes {
-      change.state != (if i == 0 { @first_state() } else { changes[i - 1].state })
-        and change.start.offset == @arrival.clock.offset_at(change.start.moment())
+    and every i, new_state in new_states {
+      new_state.state != (if i == 0 { @first_state() } else { new_states[i - 1].state })
+        and new_state.start.offset == @arrival.clock.offset_at(new_state.start.moment())
     }
 }
 
 // Each new charge in turn, and then the closing.
-pub fn Booking.changes(self) -> List<Change> {
-  claim @has_changes(result)
+pub fn Booking.new_states(self) -> List<NewState> {
+  claim @has_new_states(result)
 
   charges = thinning.in_force(@arrival, @charges.cancellation)
   proof thinning.lasts_until_next_deadline(@arrival, charges)
-  var changes = charges.steps.map(step => Change {
+  var new_states = charges.steps.map(step => NewState {
     start: @arrival.deadline(step.days),
     state: :open(step.value),
   })
 
-  changes.push(Change { start: @arrival.end_of_day(), state: :closed })
-  changes
+  new_states.push(NewState { start: @arrival.end_of_day(), state: :closed })
+  new_states
 }
 
 pub fn Booking.state_at(self, now: Moment) -> State {
   claim result == @state(now)
 
-  @changes().last_where(change => change.start.moment() <= now)?.state else @first_state()
+  @new_states().last_where(new_state => new_state.start.moment() <= now)?.state else @first_state()
 }

@@ -2,7 +2,7 @@ import time
 import ./samples { book_room }
 
 fn Booking.dated(self) -> List<(Text, State)> {
-  @changes().map(change => (change.start.shown.format("%F %R"), change.state))
+  @new_states().map(new_state => (new_state.start.shown.format("%F %R"), new_state.state))
 }
 
 fn in_utc(text: Str) -> Moment { time.parse("{text}Z") else panic("that's a time") }

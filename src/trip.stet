@@ -2,7 +2,7 @@
 // the traveler's clock.
 part proofs/trip
 
-import ./booking { Booking, Change, State }
+import ./booking { Booking, NewState, State }
 import ./money { Amount }
 
 pub type Bookings = List<Booking> where it.size > 0
@@ -83,67 +83,67 @@ pub fn Trip.first_quote(self) -> Quote {
   Quote.of(states)
 }
 
-// A change to the booking at this index.
-pub data Event { index: Size, change: Change }
+// One booking's new state, with that booking's index in the trip.
+pub data BookingChange { index: Size, to: NewState }
 
-pub fn Event.moment(self) -> Moment { @change.start.moment() }
+pub fn BookingChange.moment(self) -> Moment { @to.start.moment() }
 
 // Whether it gives its booking's state at that moment, with the offset that the hotel has then.
-pub spec fn Trip.is_true(self, event: Event) -> Bool {
-  event.index < @bookings.size
-    and event.change.state == @bookings[event.index].state(event.moment())
-    and event.change.start.offset == @bookings[event.index].arrival.clock.offset_at(event.moment())
+pub spec fn Trip.is_true(self, change: BookingChange) -> Bool {
+  change.index < @bookings.size
+    and change.to.state == @bookings[change.index].state(change.moment())
+    and change.to.start.offset == @bookings[change.index].arrival.clock.offset_at(change.moment())
 }
 
-// Whether no change is missing. At every moment, a booking has the state that its latest event
+// Whether no change is missing. At every moment, a booking has the state that its latest change
 // gave it, or its first state if it has had none.
-pub spec fn Trip.is_told_by(self, events: [Event]) -> Bool {
+pub spec fn Trip.is_told_by(self, changes: [BookingChange]) -> Bool {
   every now: Moment {
     every i, booked in @bookings {
-      if every event in events { event.index != i or now < event.moment() } {
+      if every change in changes { change.index != i or now < change.moment() } {
         booked.state(now) == booked.first_state()
       }
     }
   }
     and every now: Moment {
-      every event in events {
-        if event.index < @bookings.size and is_latest(event, events, now) {
-          @bookings[event.index].state(now) == event.change.state
+      every change in changes {
+        if change.index < @bookings.size and is_latest(change, changes, now) {
+          @bookings[change.index].state(now) == change.to.state
         }
       }
     }
 }
 
-spec fn is_latest(event: Event, events: [Event], now: Moment) -> Bool {
-  event.moment() <= now and every other in events {
-    if other.index == event.index { other.moment() <= event.moment() or now < other.moment() }
+spec fn is_latest(change: BookingChange, changes: [BookingChange], now: Moment) -> Bool {
+  change.moment() <= now and every other in changes {
+    if other.index == change.index { other.moment() <= change.moment() or now < other.moment() }
   }
 }
 
-// A moment at which some bookings change, and the total from then on.
-pub data Turn { moment: Moment, events: List<Event>, total: Total }
+// All the bookings' changes at one moment, and the trip's total from then on.
+pub data ChangeGroup { moment: Moment, changes: List<BookingChange>, total: Total }
 
-// Whether these turns are in true order, with no two at one moment, and each says what happens at
+// Whether these groups are in true order, with no two at one moment, and each says what happens at
 // its very moment and gives the total until the next.
-pub spec fn Trip.follows(self, turns: [Turn]) -> Bool {
-  (every i in 1..turns.size { turns[i - 1].moment < turns[i].moment })
-    and (every turn in turns {
-      turn.events.size > 0
-        and every event in turn.events { event.moment() == turn.moment and @is_true(event) }
+pub spec fn Trip.follows(self, groups: [ChangeGroup]) -> Bool {
+  (every i in 1..groups.size { groups[i - 1].moment < groups[i].moment })
+    and (every group in groups {
+      group.changes.size > 0
+        and every change in group.changes { change.moment() == group.moment and @is_true(change) }
     })
     and every now: Moment {
-      every i, turn in turns {
-        if turn.moment <= now and (i + 1 == turns.size or now < turns[i + 1].moment) {
-          @has_total(turn.total, now)
+      every i, group in groups {
+        if group.moment <= now and (i + 1 == groups.size or now < groups[i + 1].moment) {
+          @has_total(group.total, now)
         }
       }
     }
 }
 
-// The turns that are still to come when a quote is given.
-pub fn Trip.turns_after(self, quoted: Moment) -> List<Turn> {
+// The groups that are still to come when a quote is given.
+pub fn Trip.change_groups_after(self, quoted: Moment) -> List<ChangeGroup> {
   claim @follows(result)
-  claim result == @turns().filter(turn => turn.moment > quoted)
+  claim result == @change_groups().filter(group => group.moment > quoted)
 
   // The quote's total holds until the first of them.
   claim every now: Moment {
@@ -152,92 +152,97 @@ pub fn Trip.turns_after(self, quoted: Moment) -> List<Turn> {
     }
   }
 
-  turns = @turns()
-  first = turns.find_where(turn => turn.moment > quoted) else turns.size
-  prove every i in 0..turns.size {
-    every j in i..turns.size { turns[i].moment <= turns[j].moment }
+  groups = @change_groups()
+  first = groups.find_where(group => group.moment > quoted) else groups.size
+  prove every i in 0..groups.size {
+    every j in i..groups.size { groups[i].moment <= groups[j].moment }
   }
 
-  proof filter_none(turns[..first], turn => turn.moment > quoted)
-  proof filter_all(turns[first..], turn => turn.moment > quoted)
-  proof filter_join(turns[..first], turns[first..], turn => turn.moment > quoted)
-  turns[first..]
+  proof filter_none(groups[..first], group => group.moment > quoted)
+  proof filter_all(groups[first..], group => group.moment > quoted)
+  proof filter_join(groups[..first], groups[first..], group => group.moment > quoted)
+  groups[first..]
 }
 
-// Each turn's events are in the trip's order.
-pub fn Trip.turns(self) -> List<Turn> {
+// Each group's changes are in the trip's order.
+pub fn Trip.change_groups(self) -> List<ChangeGroup> {
   claim result.size > 0 and @follows(result)
   claim every now: Moment {
     if now < result[0].moment { @has_total(@first_quote().total, now) }
   }
 
-  claim @is_told_by(result.flat_map(turn => turn.events))
+  claim @is_told_by(result.flat_map(group => group.changes))
 
-  events = @events()
-  var quote = @first_quote(), turns = List<Turn>(), first = 0
+  changes = @booking_changes()
+  var quote = @first_quote(), groups = List<ChangeGroup>(), first = 0
   prove every now: Moment {
-    if now < events[0].moment() { @has_total(quote.total, now) }
+    if now < changes[0].moment() { @has_total(quote.total, now) }
   } by {
     states_give_the_total(self, quote, now)
   }
 
-  for at, event in events {
-    invariant 0 <= first <= at and (first == at or at < events.size)
-    invariant every i in first..at { events[i].moment() == events[at].moment() }
+  for at, change in changes {
+    invariant 0 <= first <= at and (first == at or at < changes.size)
+    invariant every i in first..at { changes[i].moment() == changes[at].moment() }
 
     // No charge is above its price, so the running total can't overflow.
     invariant @is_within_prices(quote.states)
-    invariant @is_up_to_date(quote.states, events, at)
-    invariant turns.flat_map(turn => turn.events) == events[..first]
-    invariant turns.size == 0 or turns[0].moment == events[0].moment()
-    invariant turns.size == 0
-      or at == events.size
-      or turns[turns.size - 1].moment < events[at].moment()
-    invariant every i in 1..turns.size { turns[i - 1].moment < turns[i].moment }
-    invariant every turn in turns {
-      turn.events.size > 0
-        and every done in turn.events { done.moment() == turn.moment and @is_true(done) }
+    invariant @is_up_to_date(quote.states, changes, at)
+    invariant groups.flat_map(group => group.changes) == changes[..first]
+    invariant groups.size == 0 or groups[0].moment == changes[0].moment()
+    invariant groups.size == 0
+      or at == changes.size
+      or groups[groups.size - 1].moment < changes[at].moment()
+    invariant every i in 1..groups.size { groups[i - 1].moment < groups[i].moment }
+    invariant every group in groups {
+      group.changes.size > 0
+        and every done in group.changes { done.moment() == group.moment and @is_true(done) }
     }
 
     invariant every now: Moment {
-      every i, turn in turns {
-        if turn.moment <= now
-            and if i + 1 < turns.size {
-              now < turns[i + 1].moment
+      every i, group in groups {
+        if group.moment <= now
+            and if i + 1 < groups.size {
+              now < groups[i + 1].moment
             } else {
-              at == events.size or now < events[at].moment()
+              at == changes.size or now < changes[at].moment()
             } {
-          @has_total(turn.total, now)
+          @has_total(group.total, now)
         }
       }
     }
 
-    proof event_is_applied(self, quote.states, events, at)
-    proof within_the_price(self, quote.states.with_item_at(event.index, event.change.state))
-    quote.set(event.index, event.change.state)
-    if events.get(at + 1)?.moment() != event.moment() {
-      proof total_lasts_until_next_event(self, quote, events, at)
-      turns.push(Turn { moment: event.moment(), events: events[first..at + 1], total: quote.total })
+    proof change_is_applied(self, quote.states, changes, at)
+    proof within_the_price(self, quote.states.with_item_at(change.index, change.to.state))
+    quote.set(change.index, change.to.state)
+    if changes.get(at + 1)?.moment() != change.moment() {
+      proof total_lasts_until_next_change(self, quote, changes, at)
+      groups.push(ChangeGroup {
+        moment: change.moment(),
+        changes: changes[first..at + 1],
+        total: quote.total,
+      })
+
       first = at + 1
     }
   }
 
-  turns
+  groups
 }
 
-fn Trip.events(self) -> List<Event> {
+fn Trip.booking_changes(self) -> List<BookingChange> {
   claim result.size > 0 and are_in_order(result)
-  claim every event in result { @is_true(event) }
+  claim every change in result { @is_true(change) }
   claim @is_told_by(result)
 
-  var events = List<Event>()
+  var changes = List<BookingChange>()
   for index, booked in @bookings {
-    invariant @has_changes_of(index, events)
+    invariant @has_changes_of(index, changes)
 
-    changes = booked.changes()
-    proof booking_is_added(self, index, changes, events)
-    events.append(changes.map(change => Event { index, change }))
+    new_states = booked.new_states()
+    proof booking_is_added(self, index, new_states, changes)
+    changes.append(new_states.map(to => BookingChange { index, to }))
   }
 
-  events.sorted_by(event => event.moment())
+  changes.sorted_by(change => change.moment())
 }

@@ -10,13 +10,17 @@ fn two_hotels() -> Trip {
   ]) else panic("the prices are small")
 }
 
-test "each moment at which a booking changes has one turn, even if the total stays the same" {
-  turns = two_hotels()
-    .turns()
+test "each moment at which a booking changes has one group, even if the total stays the same" {
+  groups = two_hotels()
+    .change_groups()
     .map(
-      turn => (zone.format("%F %R", turn.moment), turn.events.map(event => event.index), turn.total)
+      group => (
+        zone.format("%F %R", group.moment),
+        group.changes.map(change => change.index),
+        group.total,
+      )
     )
-  expect turns == [
+  expect groups == [
     ("2027-05-03 14:00", [0], Total { charge: 100, closed: 0 }),
     ("2027-05-07 14:00", [0, 1], Total { charge: 100, closed: 0 }),
     ("2027-05-09 14:00", [1], Total { charge: 150, closed: 0 }),
@@ -37,5 +41,5 @@ test "a trip's price has to fit, and then so does every total" {
 
   largest = Trip.of([nearly_all, book_room("2027-05-10T14:00", "Z", "7D1N", "0.01")])
     else panic("it just fits")
-  expect largest.turns()[0].total.charge == 92233720368547758.07
+  expect largest.change_groups()[0].total.charge == 92233720368547758.07
 }

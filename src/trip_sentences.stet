@@ -1,6 +1,6 @@
 // Puts a trip into plain sentences. The traveler's clock comes in only here, to show each moment.
 import ./booking { Booking, State }
-import ./trip { Total, Trip, Turn }
+import ./trip { ChangeGroup, Total, Trip }
 import ./wall_clock { Reading, WallClock }
 import ./wording { clock_name, cost }
 
@@ -9,15 +9,15 @@ pub data TimeOffCalendar {}
 
 // If there's a moment to quote for, the quote replaces all that happens up to and including it.
 pub fn report(trip: Trip, mine: WallClock, quote_for: Moment?) -> List<Text> {
-  turns = if quote_for is some(now) { trip.turns_after(now) } else { trip.turns() }
+  groups = if quote_for is some(now) { trip.change_groups_after(now) } else { trip.change_groups() }
   var lines = introduction(trip, mine)
   if quote_for is some(now) {
     lines.append(quote_lines(trip, now, mine))
   } else {
-    lines.push(opening_line(trip, turns[0].moment, mine))
+    lines.push(opening_line(trip, groups[0].moment, mine))
   }
 
-  for turn in turns { lines.append(change_lines(trip, turn, mine)) }
+  for group in groups { lines.append(change_lines(trip, group, mine)) }
 
   lines.push("")
   lines + trip.bookings.map(booked => no_show_line(booked))
@@ -60,27 +60,25 @@ fn quote_lines(trip: Trip, now: Moment, mine: WallClock) -> List<Text> {
 }
 
 // The new total, and beneath it each booking that changes.
-fn change_lines(trip: Trip, turn: Turn, mine: WallClock) -> List<Text> {
-  proved require every event in turn.events {
-    trip.is_true(event) and event.moment() == turn.moment
+fn change_lines(trip: Trip, group: ChangeGroup, mine: WallClock) -> List<Text> {
+  proved require every change in group.changes {
+    trip.is_true(change) and change.moment() == group.moment
   }
 
   // My time and each hotel's beneath it name the same moment.
   claim if succeeds {
-    every event in turn.events {
-      mine.reading_at(turn.moment).moment() == event.change.start.moment()
+    every change in group.changes {
+      mine.reading_at(group.moment).moment() == change.to.start.moment()
     }
   }
 
   var lines: List<Text> = [
-    "From {time_in_words(mine.reading_at(turn.moment))}, {total_in_words(trip, turn.total)}.",
+    "From {time_in_words(mine.reading_at(group.moment))}, {total_in_words(trip, group.total)}.",
   ]
-  for event in turn.events {
-    booked = trip.bookings[event.index]
-    change = event.change
-    lines.push(
-      "  {booked.name}: from {time_in_words(change.start)}, {state_in_words(booked, change.state)}."
-    )
+  for change in group.changes {
+    booked = trip.bookings[change.index]
+    start = time_in_words(change.to.start)
+    lines.push("  {booked.name}: from {start}, {state_in_words(booked, change.to.state)}.")
   }
 
   lines
