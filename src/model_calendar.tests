@@ -64,7 +64,9 @@ pub trait AtHotel {
 
 const day_minutes = 24 * 60
 
-pub fn clock(minutes: Int) -> Text { "{(minutes / 60).zero_pad(2)}:{(minutes % 60).zero_pad(2)}" }
+pub fn hours_and_minutes(minutes: Int) -> Text {
+  "{(minutes / 60).zero_pad(2)}:{(minutes % 60).zero_pad(2)}"
+}
 
 // Generated numbers lean to the ends of their range, so likely years have a case of their own.
 type LikelyYear = Int where 1999 <= it <= 2101
@@ -78,7 +80,7 @@ pub type Minute = Int where 0 <= it < day_minutes
 data Offset { is_west: Bool = false, size: Minute }
 
 fn Offset.text(self) -> Text {
-  "{if @is_west and @size > 0 { "-" } else { "+" }}{clock(@size)}"
+  "{if @is_west and @size > 0 { "-" } else { "+" }}{hours_and_minutes(@size)}"
 }
 
 // An arrival as the traveler writes it. A day past the end of its month stands for the last day.
@@ -95,7 +97,7 @@ fn Arrival.date(self) -> Date {
 
 pub Arrival is AtHotel {
   fn options(self) -> Text {
-    "--arrival {@date().digits()}T{clock(@minute)} --offset {@hotel_offset.text()}"
+    "--arrival {@date().digits()}T{hours_and_minutes(@minute)} --offset {@hotel_offset.text()}"
   }
 
   fn clock_name(self) -> Text { "UTC{@hotel_offset.text()}" }
@@ -105,7 +107,7 @@ pub Arrival is AtHotel {
   fn shown(self, days_before: Int) -> Text? {
     date = @date().plus(-days_before)
     if date.year < 0 { return none }
-    "{date.in_words()} at {clock(@minute)}"
+    "{date.in_words()} at {hours_and_minutes(@minute)}"
   }
 }
 

@@ -1,8 +1,8 @@
 // A slow model of a trip, which works out every booking from scratch at each moment. Its times are
 // in seconds from the start of one date, on which one zone's clocks change.
 import ./model { Code, Prices, Refusal, amount }
-import ./model_calendar { Date, clock }
-import ./model_zones { Change, DaysAfter, TimeOfDay, day }
+import ./model_calendar { Date, hours_and_minutes }
+import ./model_zones { WallClock, DaysAfter, TimeOfDay, day }
 
 // Offsets that are near the zone's own make deadlines coincide.
 type Hours = Int where -1 <= it <= 1
@@ -16,17 +16,17 @@ data Hotel { place: Place, arrives: When, rooms: List<(Code, Prices)> } where 1 
 pub data Plan { year: model_zones.Year, hotels: List<Hotel>, mine: Place, quote: When? }
   where 1 <= hotels.size <= 4
 
-type Booking { name: Text, clock: Change, arrives: Int, rooms: List<(Code, Prices)> }
-pub type Trip { bookings: List<Booking>, mine: Change, quote: Int? }
+type Booking { name: Text, clock: WallClock, arrives: Int, rooms: List<(Code, Prices)> }
+pub type Trip { bookings: List<Booking>, mine: WallClock, quote: Int? }
 
 pub fn Plan.trips(self) -> List<Trip> {
   ends = [Date { year: 0, month: 1, day: 3 }, Date { year: 9999, month: 12, day: 25 }].map(
-    date => Change { zone: "Etc/GMT+5", date, at: day / 2, before: -18_000, after: -18_000 }
+    date => WallClock { name: "Etc/GMT+5", date, at: day / 2, before: -18_000, after: -18_000 }
   )
-  (model_zones.changes(@year) + ends).map(near => @trip(near))
+  (model_zones.changing_clocks(@year) + ends).map(near => @trip(near))
 }
 
-fn Plan.trip(self, near: Change) -> Trip {
+fn Plan.trip(self, near: WallClock) -> Trip {
   var bookings = List<Booking>()
   for index, hotel in @hotels {
     bookings.push(Booking {
@@ -42,15 +42,15 @@ fn Plan.trip(self, near: Change) -> Trip {
 }
 
 // A fixed offset is a clock that changes by nothing, and whose name is the offset.
-fn Place.clock(self, near: Change) -> Change {
+fn Place.clock(self, near: WallClock) -> WallClock {
   minutes = match self {
     :in_the_zone => return near
     :hours_from_it(hours) => near.before / 60 + 60 * hours
     :at_offset(any_offset) => Int(any_offset)
   }
 
-  name = "{if minutes < 0 { "-" } else { "+" }}{clock(minutes.abs())}"
-  Change { ..near, zone: name, before: minutes * 60, after: minutes * 60 }
+  name = "{if minutes < 0 { "-" } else { "+" }}{hours_and_minutes(minutes.abs())}"
+  WallClock { ..near, name, before: minutes * 60, after: minutes * 60 }
 }
 
 // Every booking's first room comes before any booking's second.
@@ -59,7 +59,7 @@ pub fn Trip.file(self) -> Text {
   for room in 0..3 {
     for booking in @bookings {
       (code, prices) = booking.rooms.get(room) else continue
-      hotel = "{booking.name}, {booking.clock.typed(booking.arrives)}, {booking.clock.zone}"
+      hotel = "{booking.name}, {booking.clock.typed(booking.arrives)}, {booking.clock.name}"
       text.add("{hotel}, {code.argument()}, {prices.argument()}\n")
     }
   }
@@ -68,8 +68,8 @@ pub fn Trip.file(self) -> Text {
 }
 
 pub fn Trip.options(self) -> Text {
-  option = if @mine.zone.has('/') { "--zone" } else { "--offset" }
-  "{option} {@mine.zone}{@quote.map(time => " --at {@mine.typed(time)}") else ""}"
+  option = if @mine.name.has('/') { "--zone" } else { "--offset" }
+  "{option} {@mine.name}{@quote.map(time => " --at {@mine.typed(time)}") else ""}"
 }
 
 fn Booking.price(self) -> Int { @rooms.sum(((_, prices)) => prices.total()) }
@@ -113,7 +113,7 @@ fn Trip.changing(self, now: Int) -> List<Booking> {
   @bookings.filter(booking => booking.cancelling(now) != booking.cancelling(now - 1))
 }
 
-fn shown(on: Change, now: Int) -> Text {
+fn shown(on: WallClock, now: Int) -> Text {
   on.printed(now) else fail Refusal { message: "the trip has a time outside the years 0 to 9999" }
 }
 
@@ -136,7 +136,7 @@ pub fn Trip.report(self) -> Text {
     fail Refusal { message: "line {index + 1}: can't use the arrival {problem}" }
   }
 
-  mine = if @mine.zone.has('/') { @mine.zone } else { "UTC{@mine.zone}" }
+  mine = if @mine.name.has('/') { @mine.name } else { "UTC{@mine.name}" }
   var text = "The trip costs {amount(@price())}. "
   text.add("Times are yours ({mine}), or the hotel's after its name.\n")
   for booking in @bookings {

@@ -1,15 +1,15 @@
 // The model's hotels whose clocks change. Their rules are written out here, and use no library.
-import ./model_calendar { Date, Minute, clock }
+import ./model_calendar { Date, Minute, hours_and_minutes }
 
 const hour = 3600
 pub const day = 24 * hour
 
-// The clocks change `at` this many seconds into the date, as they were before the change. The
-// offsets are in seconds too.
-pub data Change { zone: Text, date: Date, at: Int, before: Int, after: Int }
+// A clock that changes once, `at` this many seconds into the date, as it was before the change. Its
+// offsets `before` and `after` are in seconds too.
+pub data WallClock { name: Text, date: Date, at: Int, before: Int, after: Int }
 
-fn change(zone: Str, date: Date, at: Int, before: Int, after: Int) -> Change {
-  Change { zone, date, at, before, after }
+fn changing(name: Str, date: Date, at: Int, before: Int, after: Int) -> WallClock {
+  WallClock { name, date, at, before, after }
 }
 
 fn on(year: Int, month: Int, day_of_month: Int) -> Date { Date { year, month, day: day_of_month } }
@@ -23,29 +23,29 @@ fn sunday_from(date: Date) -> Date {
 // Today's rules apply in these years.
 pub type Year = Int where 2009 <= it <= 9999
 
-// These each come long after the zone's previous change, and long before its next.
-pub fn changes(year: Year) -> List<Change> {
+// Each clock's change comes long after the zone's previous one, and long before its next.
+pub fn changing_clocks(year: Year) -> List<WallClock> {
   [
-    change("Europe/Paris", sunday_from(on(year, 3, 25)), 2 * hour, hour, 2 * hour),
-    change("Europe/Paris", sunday_from(on(year, 10, 25)), 3 * hour, 2 * hour, hour),
-    change("America/New_York", sunday_from(on(year, 3, 8)), 2 * hour, -5 * hour, -4 * hour),
-    change("America/New_York", sunday_from(on(year, 11, 1)), 2 * hour, -4 * hour, -5 * hour),
+    changing("Europe/Paris", sunday_from(on(year, 3, 25)), 2 * hour, hour, 2 * hour),
+    changing("Europe/Paris", sunday_from(on(year, 10, 25)), 3 * hour, 2 * hour, hour),
+    changing("America/New_York", sunday_from(on(year, 3, 8)), 2 * hour, -5 * hour, -4 * hour),
+    changing("America/New_York", sunday_from(on(year, 11, 1)), 2 * hour, -4 * hour, -5 * hour),
 
     // By half an hour.
-    change("Australia/Lord_Howe", sunday_from(on(year, 4, 1)), 2 * hour, 39_600, 37_800),
-    change("Australia/Lord_Howe", sunday_from(on(year, 10, 1)), 2 * hour, 37_800, 39_600),
+    changing("Australia/Lord_Howe", sunday_from(on(year, 4, 1)), 2 * hour, 39_600, 37_800),
+    changing("Australia/Lord_Howe", sunday_from(on(year, 10, 1)), 2 * hour, 37_800, 39_600),
 
     // Over midnight, and back into the day before.
-    change("America/Sao_Paulo", on(2018, 11, 4), 0, -3 * hour, -2 * hour),
-    change("America/St_Johns", on(2006, 10, 29), 60, -9000, -12_600),
+    changing("America/Sao_Paulo", on(2018, 11, 4), 0, -3 * hour, -2 * hour),
+    changing("America/St_Johns", on(2006, 10, 29), 60, -9000, -12_600),
 
     // From offsets that have seconds. Juneau had a whole day twice.
-    change("Africa/Monrovia", on(1972, 1, 7), 0, -2670, 0),
-    change("Europe/Paris", on(1911, 3, 11), 0, 561, 0),
-    change("America/Juneau", on(1867, 10, 19), 56_012, 54_139, -32_261),
+    changing("Africa/Monrovia", on(1972, 1, 7), 0, -2670, 0),
+    changing("Europe/Paris", on(1911, 3, 11), 0, 561, 0),
+    changing("America/Juneau", on(1867, 10, 19), 56_012, 54_139, -32_261),
 
     // Over a whole day.
-    change("Pacific/Apia", on(2011, 12, 30), 0, -10 * hour, 14 * hour),
+    changing("Pacific/Apia", on(2011, 12, 30), 0, -10 * hour, 14 * hour),
   ]
 }
 
@@ -59,15 +59,15 @@ pub type DaysAfter = Int where -1 <= it <= 6
 pub data Timing { year: Year, days_after: DaysAfter, time: TimeOfDay }
 
 // Its times are in seconds from the start of the change's date, on the hotel's clock or in UTC.
-pub type Arrival { change: Change, typed: Int }
+pub type Arrival { clock: WallClock, typed: Int }
 
-pub fn Timing.arrivals(self) -> List<Arrival> { changes(@year).map(near => @arrival(near)) }
+pub fn Timing.arrivals(self) -> List<Arrival> { changing_clocks(@year).map(near => @arrival(near)) }
 
-fn Timing.arrival(self, near: Change) -> Arrival {
-  Arrival { change: near, typed: near.time(@days_after, @time) }
+fn Timing.arrival(self, near: WallClock) -> Arrival {
+  Arrival { clock: near, typed: near.time(@days_after, @time) }
 }
 
-pub fn Change.time(self, days_after: DaysAfter, time_of_day: TimeOfDay) -> Int {
+pub fn WallClock.time(self, days_after: DaysAfter, time_of_day: TimeOfDay) -> Int {
   minute = match time_of_day {
     :at_the_change => @at / 60
     :near_the_change(tens, nudge) => @at / 60 + 10 * tens + nudge
@@ -77,35 +77,36 @@ pub fn Change.time(self, days_after: DaysAfter, time_of_day: TimeOfDay) -> Int {
   days_after * day + minute * 60
 }
 
-fn Change.in_utc(self) -> Int { @at - @before }
+fn WallClock.change_in_utc(self) -> Int { @at - @before }
 
-fn Change.offset(self, in_utc: Int) -> Int {
-  if in_utc < @in_utc() { @before } else { @after }
+fn WallClock.offset(self, in_utc: Int) -> Int {
+  if in_utc < @change_in_utc() { @before } else { @after }
 }
 
 // When the clock first shows this time or later. That's as it ticks up to it, or else as it jumps.
-pub fn Change.first_reaches(self, time: Int) -> Int {
-  [time - @before, time - @after, @in_utc()]
+pub fn WallClock.first_reaches(self, time: Int) -> Int {
+  [time - @before, time - @after, @change_in_utc()]
       .filter(in_utc => in_utc + @offset(in_utc) >= time)
       .min()
     else panic("the clock gets there in the end")
 }
 
 // Each moment at which the clock shows this time.
-pub fn Change.shows(self, time: Int) -> List<Int> {
+pub fn WallClock.shows(self, time: Int) -> List<Int> {
   Set.of([time - @before, time - @after]).keys().filter(in_utc => in_utc + @offset(in_utc) == time)
 }
 
 fn with_any_seconds(seconds: Int) -> Text {
-  clock(seconds / 60) + if seconds % 60 == 0 { "" } else { ":{(seconds % 60).zero_pad(2)}" }
+  hours_and_minutes(seconds / 60)
+    + if seconds % 60 == 0 { "" } else { ":{(seconds % 60).zero_pad(2)}" }
 }
 
-pub fn Change.typed(self, time: Int) -> Text {
-  "{@date.plus(time.floor_div(day)).digits()}T{clock(time.floor_mod(day) / 60)}"
+pub fn WallClock.typed(self, time: Int) -> Text {
+  "{@date.plus(time.floor_div(day)).digits()}T{hours_and_minutes(time.floor_mod(day) / 60)}"
 }
 
 // How a moment is printed. It's none outside the years 0 to 9999.
-pub fn Change.printed(self, in_utc: Int) -> Text? {
+pub fn WallClock.printed(self, in_utc: Int) -> Text? {
   offset = @offset(in_utc)
   date = @date.plus((in_utc + offset).floor_div(day))
   if date.year is not 0..=9999 { return none }
@@ -114,21 +115,21 @@ pub fn Change.printed(self, in_utc: Int) -> Text? {
   "{date.in_words()} at {time} (UTC{sign}{with_any_seconds(offset.abs())})"
 }
 
-fn Arrival.text(self) -> Text { @change.typed(@typed) }
+fn Arrival.text(self) -> Text { @clock.typed(@typed) }
 
 pub Arrival is model_calendar.AtHotel {
-  fn options(self) -> Text { "--arrival {@text()} --zone {@change.zone}" }
+  fn options(self) -> Text { "--arrival {@text()} --zone {@clock.name}" }
 
-  fn clock_name(self) -> Text { @change.zone }
+  fn clock_name(self) -> Text { @clock.name }
 
   fn refusal(self) -> Text? {
-    in_utc = @change.first_reaches(@typed)
-    if in_utc + @change.offset(in_utc) == @typed { return none }
+    in_utc = @clock.first_reaches(@typed)
+    if in_utc + @clock.offset(in_utc) == @typed { return none }
     "can't use the arrival \"{@text()}\": the hotel's clocks skip that time"
   }
 
   fn shown(self, days_before: Int) -> Text? {
-    @change.printed(@change.first_reaches(@typed - days_before * day))
+    @clock.printed(@clock.first_reaches(@typed - days_before * day))
   }
 }
 

@@ -172,11 +172,11 @@ test "a time that my clock skips or repeats is quoted, with no advice to use an 
   time_of_day: model_zones.TimeOfDay,
 ) with scenarios {
   with_tool(() => {
-    for change in model_zones.changes(year) {
-      at = change.time(0, time_of_day)
-      if change.shows(at).size == 1 { continue }
-      output = run_trip(paris, "--zone {change.zone} --at {change.typed(at)}")
-      expect output.exit_code == 2 and output.stderr.contains("\"{change.typed(at)}\"")
+    for clock in model_zones.changing_clocks(year) {
+      at = clock.time(0, time_of_day)
+      if clock.shows(at).size == 1 { continue }
+      output = run_trip(paris, "--zone {clock.name} --at {clock.typed(at)}")
+      expect output.exit_code == 2 and output.stderr.contains("\"{clock.typed(at)}\"")
       expect not output.stderr.contains("offset")
     }
   })
