@@ -7,7 +7,8 @@ import ./timeline { Room }
 import ./trip { Trip }
 import ./wall_clock { WallClock }
 
-type Line = blank | comment | room(Fields) | bad(message: Text)
+type Line = blank | comment | room(Fields) | bad(Problem)
+type Problem = forbidden(Char) | unclear_hash | empty_name | not_five_fields
 
 // A room's five fields, which are trimmed but not yet read.
 data Fields { name: Str, arrival: Str, clock: Str, code: Str, prices: Str }
@@ -51,17 +52,14 @@ fn read_line(edit drafts: Map<Text, Draft>, line: Str) {
   match classify(line) {
     :blank | :comment => {}
     :room(fields) => add_room(edit drafts, fields)
-    :bad(message) => fail BadInput { message }
+    :bad(problem) => fail BadInput { message: problem.message() }
   }
 }
 
 fn classify(line: Str) -> Line {
   // This comes first, since trimming would take some of these for spaces.
   for character in line.chars {
-    if is_forbidden(character) {
-      code_point = "U+{Int(character).hex(4).upper_ascii()}"
-      return :bad("remove the control character or separator {code_point}")
-    }
+    if is_forbidden(character) { return :bad(:forbidden(character)) }
   }
 
   content = unicode.trim(line)
@@ -72,14 +70,24 @@ fn classify(line: Str) -> Line {
     if starts_with_space(after_hash) or fields.size != 5 { return :comment }
 
     // This could be a room that's commented out, or one with a name such as #1 Hotel.
-    return :bad("put a space after # for a comment; a name can't begin with #")
+    return :bad(:unclear_hash)
   }
 
   match fields {
-    ["", _, _, _, _] => :bad("the name is empty")
+    ["", _, _, _, _] => :bad(:empty_name)
     [name, arrival, clock, code, prices] => :room(Fields { name, arrival, clock, code, prices })
-    else =>
-      :bad("write five fields with commas between: name, arrival, zone or offset, code, prices")
+    else => :bad(:not_five_fields)
+  }
+}
+
+fn Problem.message(self) -> Text {
+  match self {
+    :forbidden(character) =>
+      "remove the control character or separator U+{Int(character).hex(4).upper_ascii()}"
+    :unclear_hash => "put a space after # for a comment; a name can't begin with #"
+    :empty_name => "the name is empty"
+    :not_five_fields =>
+      "write five fields with commas between: name, arrival, zone or offset, code, prices"
   }
 }
 
